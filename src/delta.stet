@@ -1,0 +1,69 @@
+// The geography: nine islands, three by three, and the crossings that join them.
+
+pub table Island | title: Str  | column: Size | row: Size {
+  curdle         | "Curdle"    | 0            | 0
+  highmoot       | "Highmoot"  | 1            | 0
+  mouldwarp      | "Mouldwarp" | 2            | 0
+  eelpie         | "Eelpie"    | 0            | 1
+  midden         | "Midden"    | 1            | 1
+  heronry        | "Heronry"   | 2            | 1
+  gullrock       | "Gullrock"  | 0            | 2
+  saltquay       | "Saltquay"  | 1            | 2
+  smokeholm      | "Smokeholm" | 2            | 2
+}
+
+// Each bridge is known by its troll. Here and below, the north or west bank comes first.
+pub table Bridge | troll: Str | banks: (Island, Island) {
+  grub           | "Grub"     | (:curdle, :highmoot)
+  snag           | "Snag"     | (:highmoot, :mouldwarp)
+  ogden          | "Ogden"    | (:highmoot, :midden)
+  nettle         | "Nettle"   | (:mouldwarp, :heronry)
+  bodkin         | "Bodkin"   | (:eelpie, :midden)
+  murk           | "Murk"     | (:midden, :heronry)
+  tusk           | "Tusk"     | (:eelpie, :gullrock)
+  gammon         | "Gammon"   | (:midden, :saltquay)
+  wort           | "Wort"     | (:saltquay, :smokeholm)
+}
+
+// The long ways round, through the reeds.
+pub table Causeway | banks: (Island, Island) {
+  west             | (:curdle, :eelpie)
+  east             | (:heronry, :smokeholm)
+  south            | (:gullrock, :saltquay)
+}
+
+pub type Crossing = bridge(Bridge) | causeway(Causeway)
+pub type Direction = north | west | east | south
+
+pub const crossings: List<Crossing> = Bridge.all.map(bridge => Crossing.bridge(bridge))
+  + Causeway.all.map(causeway => Crossing.causeway(causeway))
+
+pub fn Crossing.banks(self) -> (Island, Island) {
+  match self {
+    :bridge(bridge) => bridge.banks
+    :causeway(causeway) => causeway.banks
+  }
+}
+
+// Returns where this crossing leads from `island`, or none if it doesn't touch that island.
+pub fn Crossing.far_bank(self, island: Island) -> Island? {
+  (first, second) = @banks()
+  if island == first { second } else if island == second { first } else { none }
+}
+
+pub fn Island.steps_to(self, other: Island) -> Size {
+  (@column - other.column).abs() + (@row - other.row).abs()
+}
+
+fn Island.direction_to(self, neighbor: Island) -> Direction {
+  if neighbor.row < @row { return :north }
+  if neighbor.row > @row { return :south }
+  if neighbor.column < @column { :west } else { :east }
+}
+
+// Returns the bridge or causeway that leaves this island in that direction.
+pub fn Island.road(self, direction: Direction) -> Crossing? {
+  try crossings.first_where(crossing => {
+    crossing.far_bank(self) is some(bank) and @direction_to(bank) == direction
+  })
+}

@@ -1,0 +1,22 @@
+// A Session runs the view with no terminal.
+
+const up = "\x1b[A"
+const right = "\x1b[C"
+
+// Returns the text on the screen after these keys are typed.
+fn screen_after(keys: Str) -> Text {
+  var state = App.new(), session = ui.Session.new((80, 24))
+  session.send_keys(keys)
+  frame = session.render((edit provider) => with ui.View = edit provider { show(edit state) })
+  frame.text()
+}
+
+test "the screen lists the ways off the island" {
+  expect screen_after("").contains("→ Highmoot  Grub's bridge")
+  expect screen_after("").contains("↓ Eelpie    causeway")
+}
+
+test "an arrow takes the road in its direction" {
+  expect screen_after(right).contains("You are on Highmoot")
+  expect screen_after(up).contains("There's no such crossing here.")
+}
