@@ -1,6 +1,6 @@
 // The state of the interface around a game.
 import ./delta { Crossing }
-import ./game { Game, Refusal }
+import ./game { Game, Move, Refusal }
 
 pub data App {
   game: Game,
@@ -10,14 +10,19 @@ pub data App {
 
 pub fn App.new() -> App { App { game: Game.new() } }
 
-pub fn App.cross(edit self, crossing: Crossing?) {
+pub fn App.play(edit self, move: Move) {
   @warning.clear()
-  chosen = crossing else return @warning.add(explain(:not_from_here))
-  @game.cross(chosen) catch refusal { @warning = explain(refusal) }
+  @game.play(move) catch refusal { @warning = explain(refusal) }
+}
+
+pub fn App.cross(edit self, crossing: Crossing?) {
+  if crossing is some(chosen) { @play(:cross(chosen)) } else { @warning = explain(:not_from_here) }
 }
 
 fn explain(refusal: Refusal) -> Text {
   match refusal {
+    :game_over => "The game is over."
     :not_from_here => "There's no such crossing here."
+    :high_water => "The ford is too deep until low water."
   }
 }

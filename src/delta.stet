@@ -32,16 +32,33 @@ pub table Causeway | banks: (Island, Island) {
   south            | (:gullrock, :saltquay)
 }
 
-pub type Crossing = bridge(Bridge) | causeway(Causeway)
+// Each ford lies beside a troll's bridge.
+pub table Ford | beside: Bridge {
+  north        | :grub
+  east         | :nettle
+  west         | :tusk
+}
+
+pub type Crossing = bridge(Bridge) | causeway(Causeway) | ford(Ford)
 pub type Direction = north | west | east | south
 
 pub const crossings: List<Crossing> = Bridge.all.map(bridge => Crossing.bridge(bridge))
   + Causeway.all.map(causeway => Crossing.causeway(causeway))
+  + Ford.all.map(ford => Crossing.ford(ford))
 
 pub fn Crossing.banks(self) -> (Island, Island) {
   match self {
     :bridge(bridge) => bridge.banks
     :causeway(causeway) => causeway.banks
+    :ford(ford) => ford.beside.banks
+  }
+}
+
+pub fn Crossing.minutes(self) -> Size {
+  match self {
+    :bridge(_) => 20
+    :ford(_) => 40
+    :causeway(_) => 60
   }
 }
 
@@ -50,6 +67,8 @@ pub fn Crossing.far_bank(self, island: Island) -> Island? {
   (first, second) = @banks()
   if island == first { second } else if island == second { first } else { none }
 }
+
+pub fn Crossing.touches(self, island: Island) -> Bool { @far_bank(island) is not none }
 
 pub fn Island.steps_to(self, other: Island) -> Size {
   (@column - other.column).abs() + (@row - other.row).abs()
@@ -64,6 +83,12 @@ fn Island.direction_to(self, neighbor: Island) -> Direction {
 // Returns the bridge or causeway that leaves this island in that direction.
 pub fn Island.road(self, direction: Direction) -> Crossing? {
   try crossings.first_where(crossing => {
-    crossing.far_bank(self) is some(bank) and @direction_to(bank) == direction
+    crossing is :bridge(_) | :causeway(_)
+      and crossing.far_bank(self) is some(bank)
+      and @direction_to(bank) == direction
   })
+}
+
+pub fn Island.ford(self) -> Crossing? {
+  try crossings.first_where(crossing => crossing is :ford(_) and crossing.touches(self))
 }

@@ -10,6 +10,11 @@ test "there's a road between any two neighbors" {
   }
 }
 
+test "one key is enough for an island's fords" {
+  island = each(Island.all)
+  expect crossings.count(crossing => crossing is :ford(_) and crossing.touches(island)) <= 1
+}
+
 expect Island.curdle.road(:east) == :bridge(:grub)
 expect Island.curdle.road(:north) is none
 expect Crossing.bridge(:grub).far_bank(:midden) is none

@@ -2,6 +2,7 @@
 import extra/term_ui as ui
 import extra/tui { Key }
 import ./app { App }
+import ./clock { Time, market_days }
 import ./delta { Crossing, Direction }
 import ./game { Game }
 
@@ -14,6 +15,8 @@ table arrow(direction: Direction) -> (Key, Str) {
 
 // This runs again after every key, so the state may change only inside a handler.
 pub fn show(edit state: App) {
+  time = state.game.time
+  ui.label("Day {time.day() + 1} of {market_days}  {time.clock_face()}  {tide(time)}")
   ui.label("You are on {state.game.island.title}")
   ways_out(state.game)
   ui.label(state.warning)
@@ -22,13 +25,23 @@ pub fn show(edit state: App) {
     if ui.is_pressed(arrow(direction).0) { state.cross(state.game.island.road(direction)) }
   }
 
+  if ui.is_pressed(:char('f')) { state.cross(state.game.island.ford()) }
+  if ui.is_pressed(:char('w')) { state.play(:wait) }
   if ui.is_pressed(:char('q')) { ui.quit() }
+}
+
+fn tide(time: Time) -> Text {
+  turn = time.turn_of_tide()
+  day = if turn.day() > time.day() { " tomorrow" } else { "" }
+  "Low water {if time.is_low_water() { "until" } else { "at" }} {turn.clock_face()}{day}"
 }
 
 fn ways_out(played: Game) {
   for direction in Direction.all {
     if played.island.road(direction) is some(road) { way_out(played, arrow(direction).1, road) }
   }
+
+  if played.island.ford() is some(ford) { way_out(played, "f", ford) }
 }
 
 fn way_out(played: Game, key: Str, crossing: Crossing) {
@@ -36,7 +49,8 @@ fn way_out(played: Game, key: Str, crossing: Crossing) {
   name = match crossing {
     :bridge(bridge) => "{bridge.troll}'s bridge"
     :causeway(_) => "causeway"
+    :ford(_) => "ford"
   }
 
-  ui.label("{key} {bank.title.pad_end(9)} {name}")
+  ui.label("{key} {bank.title.pad_end(9)} {name.pad_end(15)} {crossing.minutes()} min")
 }

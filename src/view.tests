@@ -20,3 +20,11 @@ test "an arrow takes the road in its direction" {
   expect screen_after(right).contains("You are on Highmoot")
   expect screen_after(up).contains("There's no such crossing here.")
 }
+
+test "w waits for the tide, and f wades the ford" {
+  expect screen_after("f").contains("The ford is too deep until low water.")
+  expect screen_after("").contains("Day 1 of 10  8:00  Low water at 9:00")
+  expect screen_after("w").contains("Low water until 13:00")
+  expect screen_after("wf").contains("You are on Highmoot")
+  expect screen_after("wwwww").contains("Low water at 10:00 tomorrow")
+}
