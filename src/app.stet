@@ -24,5 +24,6 @@ fn explain(refusal: Refusal) -> Text {
     :game_over => "The game is over."
     :not_from_here => "There's no such crossing here."
     :high_water => "The ford is too deep until low water."
+    :too_dear(price) => "That costs {price.with_noun("coin", "coins")}, which you don't have."
   }
 }

@@ -1,21 +1,33 @@
-// One game: where the peddler is, and what she may do. This knows nothing about the screen.
-import ./clock { Time }
+// One game: the peddler, and what she may do. This knows nothing about the screen.
 import ./delta { Crossing, Island }
+import ./marsh { Marsh }
 
-pub type Move = cross(Crossing) | wait
-pub type Refusal = game_over | not_from_here | high_water
+pub const starting_purse = 40
 
-pub type Game { pub readonly island: Island = :curdle, pub readonly time: Time = Time {} }
+// Odd jobs take an hour. They're the way back for a peddler with no coins and nothing to sell.
+pub const odd_job_wage = 2
 
-pub fn Game.new() -> Game { Game {} }
+pub type Move = cross(Crossing) | wait | odd_job
+pub type Refusal = game_over | not_from_here | high_water | too_dear(Size)
 
-pub fn Game.is_over(self) -> Bool { @time.is_past_last_day() }
+pub type Game {
+  pub readonly marsh: Marsh,
+  pub readonly island: Island = :curdle,
+  pub readonly purse: Size = starting_purse,
+  pub readonly earned: Size = 0,
+  pub readonly spent_on_tolls: Size = 0,
+}
+
+pub fn Game.new() -> Game { Game { marsh: Marsh.new() } }
+
+pub fn Game.is_over(self) -> Bool { @marsh.time.is_past_last_day() }
 
 pub fn Game.play(edit self, move: Move) {
   if @is_over() { fail Refusal.game_over }
   match move {
     :cross(crossing) => @cross(crossing)
-    :wait => @time = @time.after(@time.minutes_to_bell())
+    :wait => @marsh.pass(@marsh.time.minutes_to_bell())
+    :odd_job => @do_odd_job()
   }
 }
 
@@ -23,13 +35,26 @@ pub fn Game.play(edit self, move: Move) {
 pub fn Game.obstacle(self, crossing: Crossing) -> Refusal? {
   if not crossing.touches(@island) { return :not_from_here }
   match crossing {
-    :bridge(_) | :causeway(_) => none
-    :ford(_) => if @time.is_low_water() { none } else { :high_water }
+    :bridge(_) => @shortfall(@marsh.toll(crossing))
+    :causeway(_) => none
+    :ford(_) => if @marsh.time.is_low_water() { none } else { :high_water }
   }
+}
+
+fn Game.shortfall(self, price: Size) -> Refusal? {
+  if price > @purse { :too_dear(price) } else { none }
 }
 
 fn Game.cross(edit self, crossing: Crossing) {
   if @obstacle(crossing) is some(refusal) { fail refusal }
+  paid = @marsh.carry_peddler(crossing)
+  @purse -= paid
+  @spent_on_tolls += paid
   @island = crossing.far_bank(@island) else panic("an open crossing starts here")
-  @time = @time.after(crossing.minutes())
+}
+
+fn Game.do_odd_job(edit self) {
+  @marsh.pass(60)
+  @purse += odd_job_wage
+  @earned += odd_job_wage
 }

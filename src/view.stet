@@ -15,9 +15,9 @@ table arrow(direction: Direction) -> (Key, Str) {
 
 // This runs again after every key, so the state may change only inside a handler.
 pub fn show(edit state: App) {
-  time = state.game.time
+  time = state.game.marsh.time
   ui.label("Day {time.day() + 1} of {market_days}  {time.clock_face()}  {tide(time)}")
-  ui.label("You are on {state.game.island.title}")
+  ui.label("You are on {state.game.island.title}  Purse {state.game.purse}")
   ways_out(state.game)
   ui.label(state.warning)
 
@@ -27,6 +27,7 @@ pub fn show(edit state: App) {
 
   if ui.is_pressed(:char('f')) { state.cross(state.game.island.ford()) }
   if ui.is_pressed(:char('w')) { state.play(:wait) }
+  if ui.is_pressed(:char('o')) { state.play(:odd_job) }
   if ui.is_pressed(:char('q')) { ui.quit() }
 }
 
@@ -52,5 +53,7 @@ fn way_out(played: Game, key: Str, crossing: Crossing) {
     :ford(_) => "ford"
   }
 
-  ui.label("{key} {bank.title.pad_end(9)} {name.pad_end(15)} {crossing.minutes()} min")
+  toll = played.marsh.toll(crossing)
+  price = if toll == 0 { "free" } else { "toll {toll}" }
+  ui.label("{key} {bank.title.pad_end(9)} {name.pad_end(15)} {crossing.minutes()} min  {price}")
 }

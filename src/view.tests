@@ -28,3 +28,9 @@ test "w waits for the tide, and f wades the ford" {
   expect screen_after("wf").contains("You are on Highmoot")
   expect screen_after("wwwww").contains("Low water at 10:00 tomorrow")
 }
+
+test "the toll on the screen comes out of the purse" {
+  expect screen_after("").contains("20 min  toll 3") and screen_after("").contains("Purse 40")
+  expect screen_after(right).contains("Purse 37")
+  expect screen_after("o").contains("Purse 42")
+}
