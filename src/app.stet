@@ -8,7 +8,7 @@ pub data App {
   warning: Text = "",
 }
 
-pub fn App.new() -> App { App { game: Game.new() } }
+pub fn App.new(seed: Int) -> App { App { game: Game.new(seed) } }
 
 pub fn App.play(edit self, move: Move) {
   @warning.clear()

@@ -70,6 +70,11 @@ pub fn Crossing.far_bank(self, island: Island) -> Island? {
 
 pub fn Crossing.touches(self, island: Island) -> Bool { @far_bank(island) is not none }
 
+// A troll can see whatever touches one of his own banks.
+pub fn Bridge.is_in_sight_of(self, other: Bridge) -> Bool {
+  Crossing.bridge(other).touches(@banks.0) or Crossing.bridge(other).touches(@banks.1)
+}
+
 pub fn Island.steps_to(self, other: Island) -> Size {
   (@column - other.column).abs() + (@row - other.row).abs()
 }

@@ -18,7 +18,7 @@ pub type Game {
   pub readonly spent_on_tolls: Size = 0,
 }
 
-pub fn Game.new() -> Game { Game { marsh: Marsh.new() } }
+pub fn Game.new(seed: Int) -> Game { Game { marsh: Marsh.new(seed) } }
 
 pub fn Game.is_over(self) -> Bool { @marsh.time.is_past_last_day() }
 
@@ -47,10 +47,11 @@ fn Game.shortfall(self, price: Size) -> Refusal? {
 
 fn Game.cross(edit self, crossing: Crossing) {
   if @obstacle(crossing) is some(refusal) { fail refusal }
-  paid = @marsh.carry_peddler(crossing)
+  bank = crossing.far_bank(@island) else panic("an open crossing starts here")
+  paid = @marsh.carry_peddler(crossing, @island, bank)
   @purse -= paid
   @spent_on_tolls += paid
-  @island = crossing.far_bank(@island) else panic("an open crossing starts here")
+  @island = bank
 }
 
 fn Game.do_odd_job(edit self) {

@@ -1,5 +1,5 @@
 test "a crossing leads both ways, but only from its own banks" {
-  var game = Game.new()
+  var game = Game.new(1)
   game.play(:cross(:bridge(:grub)))
   expect game.island == :highmoot
   expect game.play(:cross(:bridge(:wort))) fails :not_from_here
@@ -8,7 +8,7 @@ test "a crossing leads both ways, but only from its own banks" {
 }
 
 test "a ford can be waded only at low water" {
-  var game = Game.new()
+  var game = Game.new(1)
   expect game.play(:cross(:ford(:north))) fails :high_water
   game.play(:wait)
   game.play(:cross(:ford(:north)))
@@ -16,21 +16,21 @@ test "a ford can be waded only at low water" {
 }
 
 test "the game ends after ten days" {
-  var game = Game.new()
+  var game = Game.new(1)
   for _ in 0..100 { game.play(:wait) }
   expect game.is_over()
   expect game.play(:wait) fails :game_over
 }
 
 test "a toll goes from her purse to that troll's takings" {
-  var game = Game.new()
+  var game = Game.new(1)
   game.play(:cross(:bridge(:grub)))
   expect game.purse == 37 and game.spent_on_tolls == 3
   expect game.marsh.trolls.map(keeper => keeper.from_peddler) == [3, 0, 0, 0, 0, 0, 0, 0, 0]
 }
 
 test "a troll gives no credit, but odd jobs earn his toll" {
-  var game = Game { ..Game.new(), purse: 2, spent_on_tolls: 0 }
+  var game = Game { ..Game.new(1), purse: 2, spent_on_tolls: 0 }
   expect game.play(:cross(:bridge(:grub))) fails :too_dear(3)
   game.play(:odd_job)
   expect game.purse == 4 and game.marsh.time.clock_face() == "9:00"

@@ -10,7 +10,14 @@ import ./app { App }
 import ./view
 
 // Peddle cheese across a marsh of troll bridges, and earn a boat in ten days.
-data Options is cli.Cli {}
+data Options {
+  seed: Int?,  // replay the marsh with this number
+}
+
+Options is cli.Cli { seed as "--seed N" }
+
+// A random seed is kept short, so that it's easy to pass to a friend.
+const random_seeds = 100_000
 
 // How long the program has to finish after a signal such as SIGTERM.
 const time_to_stop = 5s
@@ -29,8 +36,8 @@ fn run_on_screen(edit app: App) -> ui.Ending {
 }
 
 fn main() -> u8 {
-  _ = cli.read<Options>("price-of-bridges") catch e { return cli.report(e) }
-  var app = App.new()
+  options = cli.read<Options>("price-of-bridges") catch e { return cli.report(e) }
+  var app = App.new(options.seed else Random.below(random_seeds))
   ending = run_on_screen(edit app) catch e {
     return io.report(1, "price-of-bridges: can't use the terminal: {e}")
   }

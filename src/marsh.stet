@@ -1,14 +1,21 @@
 // The world that the peddler moves through: the time and the trolls. It holds nothing of hers, so
 // no toll can depend on her purse or her pack.
+import random
 import ./clock { Time }
-import ./delta { Bridge, Crossing }
-import ./troll { Troll }
+import ./delta { Bridge, Crossing, Island }
+import ./troll { Signs, Temper, Toll, Troll, max_toll }
 
 const bridge_count = Bridge.all.size
 
 pub type Marsh { pub readonly time: Time = Time {}, pub readonly trolls: [Troll; bridge_count] }
 
-pub fn Marsh.new() -> Marsh { Marsh { trolls: [Troll.new(); bridge_count] } }
+// The seed deals out the tempers, three of each.
+pub fn Marsh.new(seed: Int) -> Marsh {
+  var rng = random.new(seed), trolls = [Troll.new(:mild); bridge_count]
+  for at in 0..bridge_count { trolls[at] = Troll.new(Temper.all[at % Temper.all.size]) }
+  rng.shuffle(edit trolls)
+  Marsh { trolls }
+}
 
 pub fn Marsh.troll(self, bridge: Bridge) -> read Troll { @trolls[Int(bridge)] }
 
@@ -17,12 +24,43 @@ pub fn Marsh.toll(self, crossing: Crossing) -> Size {
   if crossing is :bridge(bridge) { @troll(bridge).toll } else { 0 }
 }
 
-// Takes the peddler across, and returns what she paid.
-pub fn Marsh.carry_peddler(edit self, crossing: Crossing) -> Size {
+// Takes the peddler across, and returns what she paid. She pays as she sets out.
+pub fn Marsh.carry_peddler(edit self, crossing: Crossing, from: Island, to: Island) -> Size {
+  @show_peddler(from)
   var paid: Size = 0
   if crossing is :bridge(bridge) { paid = @trolls[Int(bridge)].collect(:peddler) }
   @pass(crossing.minutes())
+  @show_peddler(to)
   paid
 }
 
-pub fn Marsh.pass(edit self, minutes: Size) { @time = @time.after(minutes) }
+pub fn Marsh.pass(edit self, minutes: Size) {
+  end = @time.after(minutes)
+  while @time.hour() < end.hour() { @ring_bell() }
+  @time = end
+}
+
+// Only the trolls whose bridges touch an island can see who is on it.
+fn Marsh.show_peddler(edit self, island: Island) {
+  for bridge in Bridge.all {
+    if Crossing.bridge(bridge).touches(island) { @trolls[Int(bridge)].see_peddler(island, @time) }
+  }
+}
+
+// Ends the hour. All of the trolls read the signs before any of them repaints his own.
+fn Marsh.ring_bell(edit self) {
+  signs = Bridge.all.map(bridge => @signs_near(bridge))
+  for at in 0..bridge_count { @trolls[at].revise(signs[at]) }
+  @time = @time.after(@time.minutes_to_bell())
+}
+
+fn Marsh.signs_near(self, bridge: Bridge) -> Signs {
+  var lowest_toll: Toll = max_toll
+  for rival in Bridge.all {
+    if rival != bridge and bridge.is_in_sight_of(rival) {
+      lowest_toll = min(lowest_toll, @troll(rival).toll)
+    }
+  }
+
+  Signs { lowest_toll }
+}

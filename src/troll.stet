@@ -1,28 +1,124 @@
-// One troll: his sign and his takings.
+// One troll: what he sees, what he takes, and how he sets his toll. He is told about his own two
+// banks and the signs nearby, and nothing else reaches this module.
+import ./clock { Time }
+import ./delta { Island }
 
 // A sign has room for two digits.
 pub const max_toll = 99
 pub const opening_toll = 3
 
+// If she takes longer than this from one bank to the other, he supposes that she had errands.
+const memory_minutes = 180
+const long_detour_minutes = 60
+
+// While she stays away, his hunch drops by a coin this often.
+const patience_hours = 4
+
 pub type Toll = Int where 1 <= it <= max_toll
 pub type Payer = peddler | villager
 
-pub type Troll {
-  pub readonly toll: Toll = opening_toll,
-  pub readonly from_peddler: Size = 0,
-  pub readonly from_villagers: Size = 0,
+// `greed` is what he adds to his toll after an hour in which she paid it.
+pub table Temper | greed: Size {
+  mild           | 1
+  shrewd         | 2
+  greedy         | 3
 }
 
-pub fn Troll.new() -> Troll { Troll {} }
+// What he can read from his bridge.
+pub data Signs { lowest_toll: Toll }
+
+// Why he last set his toll as he did.
+pub type Reason =
+  | opening
+  | she_paid
+  | she_slipped_by
+  | she_went_far_round
+  | brisk_trade
+  | slow_trade
+  | holding_out
+  | steady
+
+data Sighting { bank: Island, time: Time }
+
+pub type Troll {
+  pub readonly temper: Temper,
+  pub readonly toll: Toll = opening_toll,
+  pub readonly reason: Reason = :opening,
+  pub readonly from_peddler: Size = 0,
+  pub readonly from_villagers: Size = 0,
+  // What he thinks that the peddler will pay. Slow trade alone won't take his toll below it.
+  pub readonly hunch: Toll = 1,
+  last_sighting: Sighting? = none,
+  // The last thing that she did about his bridge in this hour.
+  lesson: Reason? = none,
+  hours_without_lesson: Size = 0,
+  takings_this_hour: Size = 0,
+  takings_last_hour: Size = 0,
+}
+
+pub fn Troll.new(temper: Temper) -> Troll { Troll { temper } }
 
 pub fn Troll.takings(self) -> Int { @from_peddler + @from_villagers }
 
 // Takes the posted toll, and returns it.
 pub fn Troll.collect(edit self, payer: Payer) -> Toll {
+  @takings_this_hour += @toll
   match payer {
-    :peddler => @from_peddler += @toll
+    :peddler => {
+      @from_peddler += @toll
+      @lesson = :she_paid
+      @last_sighting = none
+    }
     :villager => @from_villagers += @toll
   }
 
   @toll
+}
+
+// He sees the peddler on one of his banks. If she was just on the other, and hasn't paid since,
+// then she went round him.
+pub fn Troll.see_peddler(edit self, bank: Island, time: Time) {
+  if @last_sighting is some(last) and last.bank != bank {
+    minutes = time.minutes - last.time.minutes
+    if minutes <= memory_minutes {
+      @lesson = if minutes >= long_detour_minutes { :she_went_far_round } else { :she_slipped_by }
+    }
+  }
+
+  @last_sighting = Sighting { bank, time }
+}
+
+// Posts the toll for the next hour.
+pub fn Troll.revise(edit self, signs: Signs) {
+  @hours_without_lesson = if @lesson is none { @hours_without_lesson + 1 } else { 0 }
+  if @lesson is none and @hours_without_lesson % patience_hours == 0 { @hunch = max(@hunch - 1, 1) }
+
+  @reason = @lesson else @reading_of_trade(signs)
+  @toll = @wanted_toll().clamp(1, max_toll)
+  if @lesson is not none { @hunch = @toll }
+
+  @lesson = none
+  @takings_last_hour = @takings_this_hour
+  @takings_this_hour = 0
+}
+
+fn Troll.reading_of_trade(self, signs: Signs) -> Reason {
+  if @takings_this_hour == 0 or @takings_this_hour < @takings_last_hour {
+    return if @toll > @hunch { :slow_trade } else { :holding_out }
+  }
+
+  // However good trade is, he won't risk getting far ahead of his rivals.
+  is_growing = @takings_this_hour > @takings_last_hour
+  if is_growing and @toll <= signs.lowest_toll + 1 { :brisk_trade } else { :steady }
+}
+
+fn Troll.wanted_toll(self) -> Int {
+  match @reason {
+    :she_paid => @toll + @temper.greed
+    :she_slipped_by => @toll * 2 / 3
+    :she_went_far_round => @toll / 2
+    :brisk_trade => @toll + 1
+    :slow_trade => @toll - 1
+    :opening | :holding_out | :steady => @toll
+  }
 }

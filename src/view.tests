@@ -5,7 +5,7 @@ const right = "\x1b[C"
 
 // Returns the text on the screen after these keys are typed.
 fn screen_after(keys: Str) -> Text {
-  var state = App.new(), session = ui.Session.new((80, 24))
+  var state = App.new(1), session = ui.Session.new((80, 24))
   session.send_keys(keys)
   frame = session.render((edit provider) => with ui.View = edit provider { show(edit state) })
   frame.text()

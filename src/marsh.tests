@@ -1,0 +1,32 @@
+fn Marsh.tolls(self) -> List<Toll> { @trolls.map(keeper => keeper.toll) }
+
+test "the toll holds until the bell, however often she crosses" {
+  var world = Marsh.new(1)
+  expect world.carry_peddler(:bridge(:grub), :curdle, :highmoot) == 3
+  expect world.carry_peddler(:bridge(:grub), :highmoot, :curdle) == 3
+  expect world.tolls() == Marsh.new(1).tolls()
+  expect world.carry_peddler(:bridge(:grub), :curdle, :highmoot) == 3
+  expect world.troll(:grub).toll == 3 + world.troll(:grub).temper.greed
+}
+
+test "going round three sides of a square fools the troll on the fourth" {
+  var world = Marsh.new(1)
+  _ = world.carry_peddler(:causeway(:west), :curdle, :eelpie)
+  _ = world.carry_peddler(:bridge(:bodkin), :eelpie, :midden)
+  _ = world.carry_peddler(:bridge(:ogden), :midden, :highmoot)
+  world.pass(20)
+  expect world.troll(:grub).reason == :she_went_far_round
+  expect world.troll(:bodkin).reason == :she_paid and world.troll(:ogden).reason == :she_paid
+}
+
+test "a troll doesn't see what she does on other islands" {
+  var visited = Marsh.new(1), quiet = Marsh.new(1)
+  _ = visited.carry_peddler(:bridge(:grub), :curdle, :highmoot)
+  visited.pass(40)
+  quiet.pass(60)
+  expect visited.troll(:wort) == quiet.troll(:wort)
+}
+
+test "every marsh has three trolls of each temper" (seed: Int) {
+  expect Temper.all.all(temper => Marsh.new(seed).trolls.count(it => it.temper == temper) == 3)
+}

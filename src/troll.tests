@@ -1,0 +1,70 @@
+const dear_rivals = Signs { lowest_toll: 20 }
+
+// A troll whom the peddler has taught to ask for `toll`.
+fn asking(toll: Toll) -> Troll { Troll { temper: :shrewd, toll, hunch: toll } }
+
+// Returns his next toll, after she takes this long to get from one of his banks to the other.
+fn toll_after_going_round(minutes: Size) -> Toll {
+  var keeper = asking(12)
+  keeper.see_peddler(:curdle, Time {})
+  keeper.see_peddler(:highmoot, Time { minutes })
+  keeper.revise(dear_rivals)
+  keeper.toll
+}
+
+test "he raises his toll by his greed when she pays it" {
+  (temper, expected) = each((Temper.mild, 4), (Temper.shrewd, 5), (Temper.greedy, 6))
+  var keeper = Troll.new(temper)
+  keeper.see_peddler(:curdle, Time {})
+  expect keeper.collect(:peddler) == 3
+  keeper.see_peddler(:highmoot, Time { minutes: 20 })
+  keeper.revise(dear_rivals)
+  expect keeper.toll == expected and keeper.reason == :she_paid
+}
+
+test "a long detour convinces him more than a short one, if he remembers her setting out" {
+  expect toll_after_going_round(40) == 8
+  expect toll_after_going_round(60) == 6 and toll_after_going_round(180) == 6
+  expect toll_after_going_round(200) == 12
+}
+
+test "standing on his bank teaches him nothing" {
+  var keeper = asking(12)
+  keeper.see_peddler(:curdle, Time {})
+  keeper.see_peddler(:curdle, Time { minutes: 60 })
+  keeper.revise(dear_rivals)
+  expect keeper.toll == 12 and keeper.reason == :holding_out
+}
+
+test "paying before the bell gives the bluff away" {
+  var keeper = asking(12)
+  keeper.see_peddler(:curdle, Time {})
+  keeper.see_peddler(:highmoot, Time { minutes: 40 })
+  _ = keeper.collect(:peddler)
+  keeper.revise(dear_rivals)
+  expect keeper.toll == 14
+}
+
+test "while she stays away, he gives up a coin every four hours" {
+  var keeper = asking(12)
+  for _ in 0..8 { keeper.revise(dear_rivals) }
+  expect keeper.toll == 10
+}
+
+test "growing takings raise his toll, unless a rival is much cheaper" {
+  (lowest_toll, expected) = each((2, 4), (1, 3))
+  var keeper = Troll.new(:mild)
+  _ = keeper.collect(:villager)
+  keeper.revise(Signs { lowest_toll })
+  expect keeper.toll == expected
+}
+
+test "a toll stays on the sign's two digits" {
+  var dearest = asking(99), cheapest = asking(1)
+  _ = dearest.collect(:peddler)
+  dearest.revise(dear_rivals)
+  cheapest.see_peddler(:curdle, Time {})
+  cheapest.see_peddler(:highmoot, Time { minutes: 60 })
+  cheapest.revise(dear_rivals)
+  expect dearest.toll == 99 and cheapest.toll == 1
+}
