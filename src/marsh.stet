@@ -1,20 +1,26 @@
-// The world that the peddler moves through: the time and the trolls. It holds nothing of hers, so
-// no toll can depend on her purse or her pack.
-import random
+// The world that the peddler moves through: the time, the trolls and the villagers. It holds
+// nothing of hers, so no toll can depend on her purse or her pack.
+import random { Rng }
 import ./clock { Time }
 import ./delta { Bridge, Crossing, Island }
 import ./troll { Signs, Temper, Toll, Troll, max_toll }
+import ./villagers
 
 const bridge_count = Bridge.all.size
 
-pub type Marsh { pub readonly time: Time = Time {}, pub readonly trolls: [Troll; bridge_count] }
+pub type Marsh {
+  pub readonly time: Time = Time {},
+  pub readonly trolls: [Troll; bridge_count],
+  pub readonly paid_by_villagers: Size = 0,
+  rng: Rng,
+}
 
-// The seed deals out the tempers, three of each.
+// The seed deals out the tempers, three of each, and then the villagers' errands.
 pub fn Marsh.new(seed: Int) -> Marsh {
   var rng = random.new(seed), trolls = [Troll.new(:mild); bridge_count]
   for at in 0..bridge_count { trolls[at] = Troll.new(Temper.all[at % Temper.all.size]) }
   rng.shuffle(edit trolls)
-  Marsh { trolls }
+  Marsh { trolls, rng }
 }
 
 pub fn Marsh.troll(self, bridge: Bridge) -> read Troll { @trolls[Int(bridge)] }
@@ -49,9 +55,27 @@ fn Marsh.show_peddler(edit self, island: Island) {
 
 // Ends the hour. All of the trolls read the signs before any of them repaints his own.
 fn Marsh.ring_bell(edit self) {
+  for _ in 0..villagers.errands_per_hour { @run_errand() }
   signs = Bridge.all.map(bridge => @signs_near(bridge))
   for at in 0..bridge_count { @trolls[at].revise(signs[at]) }
   @time = @time.after(@time.minutes_to_bell())
+}
+
+fn Marsh.run_errand(edit self) {
+  errand = villagers.draw_errand(edit @rng)
+  for step in errand.steps(crossing => @toll_for_villager(crossing)) {
+    if step is :bridge(bridge) {
+      @paid_by_villagers += @trolls[Int(bridge)].collect(:villager)
+    }
+  }
+}
+
+// Villagers won't get their feet wet.
+fn Marsh.toll_for_villager(self, crossing: Crossing) -> Size? {
+  match crossing {
+    :bridge(_) | :causeway(_) => @toll(crossing)
+    :ford(_) => none
+  }
 }
 
 fn Marsh.signs_near(self, bridge: Bridge) -> Signs {

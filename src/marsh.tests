@@ -30,3 +30,14 @@ test "a troll doesn't see what she does on other islands" {
 test "every marsh has three trolls of each temper" (seed: Int) {
   expect Temper.all.all(temper => Marsh.new(seed).trolls.count(it => it.temper == temper) == 3)
 }
+
+test "left alone, every troll makes a living, and rivalry keeps the tolls modest" {
+  var world = Marsh.new(each(0..5))
+  for _ in 0..100 {
+    world.pass(60)
+    expect world.tolls().all(toll => toll <= 9)
+  }
+
+  expect world.trolls.all(keeper => keeper.from_villagers > 100 and keeper.from_peddler == 0)
+  expect world.trolls.sum(keeper => keeper.takings()) == world.paid_by_villagers
+}

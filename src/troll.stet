@@ -103,7 +103,7 @@ pub fn Troll.revise(edit self, signs: Signs) {
 }
 
 fn Troll.reading_of_trade(self, signs: Signs) -> Reason {
-  if @takings_this_hour == 0 or @takings_this_hour < @takings_last_hour {
+  if @takings_this_hour == 0 or @takings_this_hour < @takings_last_hour / 2 {
     return if @toll > @hunch { :slow_trade } else { :holding_out }
   }
 
