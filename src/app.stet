@@ -19,11 +19,18 @@ pub fn App.cross(edit self, crossing: Crossing?) {
   if crossing is some(chosen) { @play(:cross(chosen)) } else { @warning = explain(:not_from_here) }
 }
 
+pub fn App.repair(edit self) {
+  footbridge = @game.island.footbridge()
+  if footbridge is some(ruin) { @play(:repair(ruin)) } else { @warning = explain(:not_from_here) }
+}
+
 fn explain(refusal: Refusal) -> Text {
   match refusal {
     :game_over => "The game is over."
     :not_from_here => "There's no such crossing here."
     :high_water => "The ford is too deep until low water."
+    :in_ruins => "The footbridge is in ruins. Press r to repair it."
+    :already_standing => "The footbridge doesn't need repair."
     :too_dear(price) => "That costs {price.with_noun("coin", "coins")}, which you don't have."
   }
 }

@@ -39,25 +39,34 @@ pub table Ford | beside: Bridge {
   west         | :tusk
 }
 
-pub type Crossing = bridge(Bridge) | causeway(Causeway) | ford(Ford)
+// So does each footbridge, which is in ruins until it's repaired.
+pub table Footbridge | beside: Bridge {
+  north              | :snag
+  west               | :bodkin
+  south              | :wort
+}
+
+pub type Crossing = bridge(Bridge) | causeway(Causeway) | ford(Ford) | footbridge(Footbridge)
 pub type Direction = north | west | east | south
 
 pub const crossings: List<Crossing> = Bridge.all.map(bridge => Crossing.bridge(bridge))
   + Causeway.all.map(causeway => Crossing.causeway(causeway))
   + Ford.all.map(ford => Crossing.ford(ford))
+  + Footbridge.all.map(footbridge => Crossing.footbridge(footbridge))
 
 pub fn Crossing.banks(self) -> (Island, Island) {
   match self {
     :bridge(bridge) => bridge.banks
     :causeway(causeway) => causeway.banks
     :ford(ford) => ford.beside.banks
+    :footbridge(footbridge) => footbridge.beside.banks
   }
 }
 
 pub fn Crossing.minutes(self) -> Size {
   match self {
     :bridge(_) => 20
-    :ford(_) => 40
+    :ford(_) | :footbridge(_) => 40
     :causeway(_) => 60
   }
 }
@@ -96,4 +105,8 @@ pub fn Island.road(self, direction: Direction) -> Crossing? {
 
 pub fn Island.ford(self) -> Crossing? {
   try crossings.first_where(crossing => crossing is :ford(_) and crossing.touches(self))
+}
+
+pub fn Island.footbridge(self) -> Footbridge? {
+  try Footbridge.all.first_where(footbridge => Crossing.footbridge(footbridge).touches(self))
 }

@@ -10,9 +10,10 @@ test "there's a road between any two neighbors" {
   }
 }
 
-test "one key is enough for an island's fords" {
+test "one key is enough for an island's fords, and one for its footbridges" {
   island = each(Island.all)
   expect crossings.count(crossing => crossing is :ford(_) and crossing.touches(island)) <= 1
+  expect Footbridge.all.count(footbridge => Crossing.footbridge(footbridge).touches(island)) <= 1
 }
 
 expect Island.curdle.road(:east) == :bridge(:grub)

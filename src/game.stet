@@ -1,5 +1,5 @@
 // One game: the peddler, and what she may do. This knows nothing about the screen.
-import ./delta { Crossing, Island }
+import ./delta { Crossing, Footbridge, Island }
 import ./marsh { Marsh }
 
 pub const starting_purse = 40
@@ -7,8 +7,18 @@ pub const starting_purse = 40
 // Odd jobs take an hour. They're the way back for a peddler with no coins and nothing to sell.
 pub const odd_job_wage = 2
 
-pub type Move = cross(Crossing) | wait | odd_job
-pub type Refusal = game_over | not_from_here | high_water | too_dear(Size)
+pub const timber_price = 15
+pub const repair_minutes = 60
+
+pub type Move = cross(Crossing) | repair(Footbridge) | wait | odd_job
+
+pub type Refusal =
+  | game_over
+  | not_from_here
+  | high_water
+  | in_ruins
+  | already_standing
+  | too_dear(Size)
 
 pub type Game {
   pub readonly marsh: Marsh,
@@ -16,6 +26,7 @@ pub type Game {
   pub readonly purse: Size = starting_purse,
   pub readonly earned: Size = 0,
   pub readonly spent_on_tolls: Size = 0,
+  pub readonly spent_on_timber: Size = 0,
 }
 
 pub fn Game.new(seed: Int) -> Game { Game { marsh: Marsh.new(seed) } }
@@ -26,6 +37,7 @@ pub fn Game.play(edit self, move: Move) {
   if @is_over() { fail Refusal.game_over }
   match move {
     :cross(crossing) => @cross(crossing)
+    :repair(footbridge) => @repair(footbridge)
     :wait => @marsh.pass(@marsh.time.minutes_to_bell())
     :odd_job => @do_odd_job()
   }
@@ -38,6 +50,7 @@ pub fn Game.obstacle(self, crossing: Crossing) -> Refusal? {
     :bridge(_) => @shortfall(@marsh.toll(crossing))
     :causeway(_) => none
     :ford(_) => if @marsh.time.is_low_water() { none } else { :high_water }
+    :footbridge(footbridge) => if @marsh.is_standing(footbridge) { none } else { :in_ruins }
   }
 }
 
@@ -52,6 +65,16 @@ fn Game.cross(edit self, crossing: Crossing) {
   @purse -= paid
   @spent_on_tolls += paid
   @island = bank
+}
+
+fn Game.repair(edit self, footbridge: Footbridge) {
+  if not Crossing.footbridge(footbridge).touches(@island) { fail Refusal.not_from_here }
+  if @marsh.is_standing(footbridge) { fail Refusal.already_standing }
+  if @shortfall(timber_price) is some(refusal) { fail refusal }
+  @purse -= timber_price
+  @spent_on_timber += timber_price
+  @marsh.pass(repair_minutes)
+  @marsh.open(footbridge)
 }
 
 fn Game.do_odd_job(edit self) {

@@ -36,3 +36,19 @@ test "a troll gives no credit, but odd jobs earn his toll" {
   expect game.purse == 4 and game.marsh.time.clock_face() == "9:00"
   game.play(:cross(:bridge(:grub)))
 }
+
+test "a footbridge is free once it's repaired, until it washes out a day later" {
+  var game = Game.new(1)
+  expect game.play(:repair(:north)) fails :not_from_here
+  game.play(:cross(:bridge(:grub)))
+  expect game.play(:cross(:footbridge(:north))) fails :in_ruins
+  game.play(:repair(:north))
+  expect game.play(:repair(:north)) fails :already_standing
+  game.play(:cross(:footbridge(:north)))
+  expect game.island == :mouldwarp and game.purse == 40 - 3 - 15
+
+  for _ in 0..8 { game.play(:wait) }
+  expect game.obstacle(:footbridge(:north)) is none
+  game.play(:wait)
+  expect game.obstacle(:footbridge(:north)) == :in_ruins
+}

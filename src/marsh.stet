@@ -2,16 +2,22 @@
 // nothing of hers, so no toll can depend on her purse or her pack.
 import random { Rng }
 import ./clock { Time }
-import ./delta { Bridge, Crossing, Island }
-import ./troll { Signs, Temper, Toll, Troll, max_toll }
+import ./delta { Bridge, Crossing, Footbridge, Island }
+import ./troll { Signs, Temper, Troll, max_toll }
 import ./villagers
 
 const bridge_count = Bridge.all.size
+const footbridge_count = Footbridge.all.size
+
+// A repaired footbridge stands this long before the river takes its planks.
+pub const footbridge_hours = 10
 
 pub type Marsh {
   pub readonly time: Time = Time {},
   pub readonly trolls: [Troll; bridge_count],
   pub readonly paid_by_villagers: Size = 0,
+  // The hour in which each footbridge is a ruin again.
+  washed_out_at: [Size; footbridge_count] = [0; footbridge_count],
   rng: Rng,
 }
 
@@ -28,6 +34,17 @@ pub fn Marsh.troll(self, bridge: Bridge) -> read Troll { @trolls[Int(bridge)] }
 // Returns what it costs to take this crossing now.
 pub fn Marsh.toll(self, crossing: Crossing) -> Size {
   if crossing is :bridge(bridge) { @troll(bridge).toll } else { 0 }
+}
+
+// Returns how many more bells this footbridge will stand for, which is 0 for a ruin.
+pub fn Marsh.hours_left(self, footbridge: Footbridge) -> Size {
+  max(@washed_out_at[Int(footbridge)] - @time.hour(), 0)
+}
+
+pub fn Marsh.is_standing(self, footbridge: Footbridge) -> Bool { @hours_left(footbridge) > 0 }
+
+pub fn Marsh.open(edit self, footbridge: Footbridge) {
+  @washed_out_at[Int(footbridge)] = @time.hour() + footbridge_hours
 }
 
 // Takes the peddler across, and returns what she paid. She pays as she sets out.
@@ -74,17 +91,24 @@ fn Marsh.run_errand(edit self) {
 fn Marsh.toll_for_villager(self, crossing: Crossing) -> Size? {
   match crossing {
     :bridge(_) | :causeway(_) => @toll(crossing)
+    :footbridge(footbridge) => if @is_standing(footbridge) { 0 } else { none }
     :ford(_) => none
   }
 }
 
 fn Marsh.signs_near(self, bridge: Bridge) -> Signs {
-  var lowest_toll: Toll = max_toll
+  var signs = Signs { lowest_toll: max_toll }
   for rival in Bridge.all {
-    if rival != bridge and bridge.is_in_sight_of(rival) {
-      lowest_toll = min(lowest_toll, @troll(rival).toll)
+    if rival == bridge or not bridge.is_in_sight_of(rival) { continue }
+    toll = @troll(rival).toll
+    signs.lowest_toll = min(signs.lowest_toll, toll)
+    if @troll(rival).is_at_war() {
+      signs.lowest_cut_price = min(signs.lowest_cut_price else toll, toll)
     }
   }
 
-  Signs { lowest_toll }
+  signs.is_beside_free_bridge =
+    Footbridge.all.any(footbridge => { footbridge.beside == bridge and @is_standing(footbridge) })
+
+  signs
 }

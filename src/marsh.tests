@@ -1,4 +1,4 @@
-fn Marsh.tolls(self) -> List<Toll> { @trolls.map(keeper => keeper.toll) }
+fn Marsh.tolls(self) -> List<Int> { @trolls.map(keeper => Int(keeper.toll)) }
 
 test "the toll holds until the bell, however often she crosses" {
   var world = Marsh.new(1)
@@ -40,4 +40,19 @@ test "left alone, every troll makes a living, and rivalry keeps the tolls modest
 
   expect world.trolls.all(keeper => keeper.from_villagers > 100 and keeper.from_peddler == 0)
   expect world.trolls.sum(keeper => keeper.takings()) == world.paid_by_villagers
+}
+
+test "a footbridge starts a price war that spreads to the trolls in sight" {
+  var peace = Marsh.new(each(0..5))
+  for _ in 0..12 {
+    _ = peace.carry_peddler(:bridge(:murk), :midden, :heronry)
+    _ = peace.carry_peddler(:bridge(:murk), :heronry, :midden)
+  }
+
+  var war = copy peace
+  war.open(:west)
+  war.pass(8 * 60)
+  peace.pass(8 * 60)
+  expect war.troll(:bodkin).toll == 1 and war.troll(:bodkin).reason == :free_bridge
+  expect war.troll(:murk).toll <= peace.troll(:murk).toll - 3
 }

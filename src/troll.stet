@@ -14,6 +14,10 @@ const long_detour_minutes = 60
 // While she stays away, his hunch drops by a coin this often.
 const patience_hours = 4
 
+// He ignores a rival's cut price until it's this far below his own toll, so a war fades as it
+// spreads.
+const war_margin = 2
+
 pub type Toll = Int where 1 <= it <= max_toll
 pub type Payer = peddler | villager
 
@@ -25,7 +29,12 @@ pub table Temper | greed: Size {
 }
 
 // What he can read from his bridge.
-pub data Signs { lowest_toll: Toll }
+pub data Signs {
+  lowest_toll: Toll,
+  // The lowest toll on a sign that says CUT PRICE.
+  lowest_cut_price: Toll? = none,
+  is_beside_free_bridge: Bool = false,
+}
 
 // Why he last set his toll as he did.
 pub type Reason =
@@ -33,6 +42,8 @@ pub type Reason =
   | she_paid
   | she_slipped_by
   | she_went_far_round
+  | free_bridge
+  | undercut
   | brisk_trade
   | slow_trade
   | holding_out
@@ -59,6 +70,9 @@ pub type Troll {
 pub fn Troll.new(temper: Temper) -> Troll { Troll { temper } }
 
 pub fn Troll.takings(self) -> Int { @from_peddler + @from_villagers }
+
+// A troll in a price war says so on his sign, which is how the war spreads.
+pub fn Troll.is_at_war(self) -> Bool { @reason is :free_bridge | :undercut }
 
 // Takes the posted toll, and returns it.
 pub fn Troll.collect(edit self, payer: Payer) -> Toll {
@@ -96,6 +110,7 @@ pub fn Troll.revise(edit self, signs: Signs) {
   @reason = @lesson else @reading_of_trade(signs)
   @toll = @wanted_toll().clamp(1, max_toll)
   if @lesson is not none { @hunch = @toll }
+  if @is_at_war() { @hunch = min(@hunch, @toll) }
 
   @lesson = none
   @takings_last_hour = @takings_this_hour
@@ -103,7 +118,9 @@ pub fn Troll.revise(edit self, signs: Signs) {
 }
 
 fn Troll.reading_of_trade(self, signs: Signs) -> Reason {
+  if signs.is_beside_free_bridge { return :free_bridge }
   if @takings_this_hour == 0 or @takings_this_hour < @takings_last_hour / 2 {
+    if signs.lowest_cut_price is some(rival) and @toll > rival + war_margin { return :undercut }
     return if @toll > @hunch { :slow_trade } else { :holding_out }
   }
 
@@ -117,6 +134,8 @@ fn Troll.wanted_toll(self) -> Int {
     :she_paid => @toll + @temper.greed
     :she_slipped_by => @toll * 2 / 3
     :she_went_far_round => @toll / 2
+    :free_bridge => @toll - 2
+    :undercut => @toll - 1
     :brisk_trade => @toll + 1
     :slow_trade => @toll - 1
     :opening | :holding_out | :steady => @toll

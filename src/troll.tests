@@ -68,3 +68,20 @@ test "a toll stays on the sign's two digits" {
   cheapest.revise(dear_rivals)
   expect dearest.toll == 99 and cheapest.toll == 1
 }
+
+test "a free bridge beside him makes him cut his toll every hour, whatever his hunch" {
+  var keeper = asking(12)
+  for _ in 0..3 {
+    keeper.revise(Signs { lowest_toll: 20, is_beside_free_bridge: true })
+  }
+
+  expect keeper.toll == 6 and keeper.hunch == 6 and keeper.is_at_war()
+}
+
+test "he joins a price war if his trade is slow and the cut is deep" {
+  (cut_price, has_trade, joins) = each((9, false, true), (10, false, false), (9, true, false))
+  var keeper = asking(12)
+  if has_trade { _ = keeper.collect(:villager) }
+  keeper.revise(Signs { lowest_toll: cut_price, lowest_cut_price: cut_price })
+  expect keeper.is_at_war() == joins and keeper.toll == if joins { 11 } else { 12 }
+}

@@ -26,6 +26,8 @@ pub fn show(edit state: App) {
   }
 
   if ui.is_pressed(:char('f')) { state.cross(state.game.island.ford()) }
+  if ui.is_pressed(:char('p')) { state.cross(planks(state.game)) }
+  if ui.is_pressed(:char('r')) { state.repair() }
   if ui.is_pressed(:char('w')) { state.play(:wait) }
   if ui.is_pressed(:char('o')) { state.play(:odd_job) }
   if ui.is_pressed(:char('q')) { ui.quit() }
@@ -43,7 +45,10 @@ fn ways_out(played: Game) {
   }
 
   if played.island.ford() is some(ford) { way_out(played, "f", ford) }
+  if planks(played) is some(footbridge) { way_out(played, "p", footbridge) }
 }
+
+fn planks(played: Game) -> Crossing? { :footbridge(try played.island.footbridge()) }
 
 fn way_out(played: Game, key: Str, crossing: Crossing) {
   bank = crossing.far_bank(played.island) else panic("a way out starts here")
@@ -51,6 +56,7 @@ fn way_out(played: Game, key: Str, crossing: Crossing) {
     :bridge(bridge) => "{bridge.troll}'s bridge"
     :causeway(_) => "causeway"
     :ford(_) => "ford"
+    :footbridge(_) => "footbridge"
   }
 
   toll = played.marsh.toll(crossing)

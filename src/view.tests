@@ -34,3 +34,9 @@ test "the toll on the screen comes out of the purse" {
   expect screen_after(right).contains("Purse 37")
   expect screen_after("o").contains("Purse 42")
 }
+
+test "r repairs a footbridge, and p takes its planks" {
+  expect screen_after("r").contains("There's no such crossing here.")
+  expect screen_after("{right}p").contains("The footbridge is in ruins.")
+  expect screen_after("{right}rp").contains("You are on Mouldwarp")
+}
