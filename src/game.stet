@@ -1,8 +1,14 @@
 // One game: the peddler, and what she may do. This knows nothing about the screen.
 import ./delta { Crossing, Footbridge, Island }
+import ./market { Cheese, Market, made_on }
 import ./marsh { Marsh }
 
 pub const starting_purse = 40
+pub const boat_price = 800
+pub const pack_room = 8
+
+// A footbridge bears the peddler and this many wheels.
+pub const footbridge_load = 2
 
 // Odd jobs take an hour. They're the way back for a peddler with no coins and nothing to sell.
 pub const odd_job_wage = 2
@@ -10,7 +16,7 @@ pub const odd_job_wage = 2
 pub const timber_price = 15
 pub const repair_minutes = 60
 
-pub type Move = cross(Crossing) | repair(Footbridge) | wait | odd_job
+pub type Move = cross(Crossing) | buy | sell(Cheese) | repair(Footbridge) | wait | odd_job
 
 pub type Refusal =
   | game_over
@@ -18,25 +24,43 @@ pub type Refusal =
   | high_water
   | in_ruins
   | already_standing
+  | too_heavy
   | too_dear(Size)
+  | no_dairy
+  | pack_full
+  | none_to_sell(Cheese)
+
+pub type Ending = boat | out_of_time
 
 pub type Game {
   pub readonly marsh: Marsh,
+  pub readonly market: Market,
+  pub readonly pack: List<Cheese> = [],
   pub readonly island: Island = :curdle,
   pub readonly purse: Size = starting_purse,
   pub readonly earned: Size = 0,
+  pub readonly spent_on_cheese: Size = 0,
   pub readonly spent_on_tolls: Size = 0,
   pub readonly spent_on_timber: Size = 0,
 }
 
-pub fn Game.new(seed: Int) -> Game { Game { marsh: Marsh.new(seed) } }
+pub fn Game.new(seed: Int) -> Game { Game { marsh: Marsh.new(seed), market: Market.new(seed) } }
 
-pub fn Game.is_over(self) -> Bool { @marsh.time.is_past_last_day() }
+pub fn Game.ending(self) -> Ending? {
+  if @purse >= boat_price { return :boat }
+  if @marsh.time.is_past_last_day() { :out_of_time } else { none }
+}
+
+pub fn Game.is_over(self) -> Bool { @ending() is not none }
+
+pub fn Game.wheels_of(self, cheese: Cheese) -> Size { @pack.count(wheel => wheel == cheese) }
 
 pub fn Game.play(edit self, move: Move) {
   if @is_over() { fail Refusal.game_over }
   match move {
     :cross(crossing) => @cross(crossing)
+    :buy => @buy()
+    :sell(cheese) => @sell(cheese)
     :repair(footbridge) => @repair(footbridge)
     :wait => @marsh.pass(@marsh.time.minutes_to_bell())
     :odd_job => @do_odd_job()
@@ -50,7 +74,10 @@ pub fn Game.obstacle(self, crossing: Crossing) -> Refusal? {
     :bridge(_) => @shortfall(@marsh.toll(crossing))
     :causeway(_) => none
     :ford(_) => if @marsh.time.is_low_water() { none } else { :high_water }
-    :footbridge(footbridge) => if @marsh.is_standing(footbridge) { none } else { :in_ruins }
+    :footbridge(footbridge) => {
+      if not @marsh.is_standing(footbridge) { return :in_ruins }
+      if @pack.size > footbridge_load { :too_heavy } else { none }
+    }
   }
 }
 
@@ -67,6 +94,21 @@ fn Game.cross(edit self, crossing: Crossing) {
   @island = bank
 }
 
+fn Game.buy(edit self) {
+  cheese = made_on(@island) else fail Refusal.no_dairy
+  if @pack.size >= pack_room { fail Refusal.pack_full }
+  if @shortfall(cheese.cost) is some(refusal) { fail refusal }
+  @purse -= cheese.cost
+  @spent_on_cheese += cheese.cost
+  @pack.push(cheese)
+}
+
+fn Game.sell(edit self, cheese: Cheese) {
+  at = @pack.find(cheese) else fail Refusal.none_to_sell(cheese)
+  _ = @pack.remove(at)
+  @earn(@market.sell(@marsh.time.day(), @island, cheese))
+}
+
 fn Game.repair(edit self, footbridge: Footbridge) {
   if not Crossing.footbridge(footbridge).touches(@island) { fail Refusal.not_from_here }
   if @marsh.is_standing(footbridge) { fail Refusal.already_standing }
@@ -78,7 +120,11 @@ fn Game.repair(edit self, footbridge: Footbridge) {
 }
 
 fn Game.do_odd_job(edit self) {
+  @earn(odd_job_wage)
   @marsh.pass(60)
-  @purse += odd_job_wage
-  @earned += odd_job_wage
+}
+
+fn Game.earn(edit self, coins: Size) {
+  @purse += coins
+  @earned += coins
 }

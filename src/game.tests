@@ -18,7 +18,7 @@ test "a ford can be waded only at low water" {
 test "the game ends after ten days" {
   var game = Game.new(1)
   for _ in 0..100 { game.play(:wait) }
-  expect game.is_over()
+  expect game.ending() == :out_of_time
   expect game.play(:wait) fails :game_over
 }
 
@@ -51,4 +51,36 @@ test "a footbridge is free once it's repaired, until it washes out a day later" 
   expect game.obstacle(:footbridge(:north)) is none
   game.play(:wait)
   expect game.obstacle(:footbridge(:north)) == :in_ruins
+}
+
+test "she buys at a dairy until her pack is full, and sells anywhere" {
+  var game = Game.new(1)
+  for _ in 0..8 { game.play(:buy) }
+  expect game.play(:buy) fails :pack_full
+  expect game.purse == 16 and game.wheels_of(:curd) == 8
+
+  game.play(:cross(:bridge(:grub)))
+  expect game.play(:buy) fails :no_dairy
+  expect game.play(:sell(:smoked)) fails :none_to_sell(:smoked)
+  price = game.market.price(0, :highmoot, :curd)
+  game.play(:sell(:curd))
+  expect game.purse == 13 + price and game.pack.size == 7
+}
+
+test "a footbridge won't bear more than two wheels" {
+  var game = Game.new(1)
+  for _ in 0..3 { game.play(:buy) }
+  game.play(:cross(:bridge(:grub)))
+  game.play(:repair(:north))
+  expect game.play(:cross(:footbridge(:north))) fails :too_heavy
+  game.play(:sell(:curd))
+  game.play(:cross(:footbridge(:north)))
+}
+
+test "the game is won as soon as her purse holds the boat's price" {
+  var game = Game { ..Game.new(1), purse: boat_price - 1 }
+  expect game.ending() is none
+  game.play(:odd_job)
+  expect game.ending() == :boat
+  expect game.play(:buy) fails :game_over
 }

@@ -5,6 +5,7 @@ import ./app { App }
 import ./clock { Time, market_days }
 import ./delta { Crossing, Direction }
 import ./game { Game }
+import ./market { Cheese }
 
 table arrow(direction: Direction) -> (Key, Str) {
   :north => (:up, "↑")
@@ -13,11 +14,19 @@ table arrow(direction: Direction) -> (Key, Str) {
   :south => (:down, "↓")
 }
 
+// The first key sells one wheel, and the second sells them all.
+table selling_keys(cheese: Cheese) -> (Char, Char) {
+  :curd       => ('c', 'C')
+  :smoked     => ('s', 'S')
+  :marsh_blue => ('m', 'M')
+}
+
 // This runs again after every key, so the state may change only inside a handler.
 pub fn show(edit state: App) {
   time = state.game.marsh.time
   ui.label("Day {time.day() + 1} of {market_days}  {time.clock_face()}  {tide(time)}")
   ui.label("You are on {state.game.island.title}  Purse {state.game.purse}")
+  ui.label("Pack {state.game.pack.size}")
   ways_out(state.game)
   ui.label(state.warning)
 
@@ -25,6 +34,14 @@ pub fn show(edit state: App) {
     if ui.is_pressed(arrow(direction).0) { state.cross(state.game.island.road(direction)) }
   }
 
+  for cheese in Cheese.all {
+    (one, all) = selling_keys(cheese)
+    if ui.is_pressed(:char(one)) { state.play(:sell(cheese)) }
+    if ui.is_pressed(:char(all)) { state.repeat(:sell(cheese)) }
+  }
+
+  if ui.is_pressed(:char('b')) { state.play(:buy) }
+  if ui.is_pressed(:char('B')) { state.repeat(:buy) }
   if ui.is_pressed(:char('f')) { state.cross(state.game.island.ford()) }
   if ui.is_pressed(:char('p')) { state.cross(planks(state.game)) }
   if ui.is_pressed(:char('r')) { state.repair() }

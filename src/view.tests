@@ -40,3 +40,11 @@ test "r repairs a footbridge, and p takes its planks" {
   expect screen_after("{right}p").contains("The footbridge is in ruins.")
   expect screen_after("{right}rp").contains("You are on Mouldwarp")
 }
+
+test "a small letter trades one wheel, and a capital trades all that it can" {
+  expect screen_after("b").contains("Pack 1") and screen_after("B").contains("Pack 8")
+  expect screen_after("Bc").contains("Pack 7") and screen_after("BC").contains("Pack 0")
+  expect not screen_after("B").contains("full")
+    and screen_after("BB").contains("Your pack is full.")
+  expect screen_after("M").contains("You have no marsh blue to sell.")
+}

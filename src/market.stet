@@ -1,0 +1,45 @@
+// What cheese costs at the dairies, and what it fetches on each island.
+import random
+import ./clock { market_days }
+import ./delta { Island }
+
+// `markup` is what a wheel gains for each step that it's carried from its dairy.
+pub table Cheese | title: Str   | dairy: Island | cost: Size | markup: Size {
+  curd           | "curd"       | :curdle       | 3          | 2
+  smoked         | "smoked"     | :smokeholm    | 6          | 2
+  marsh_blue     | "marsh blue" | :mouldwarp    | 9          | 3
+}
+
+pub type Market {
+  // Where each day's market is held.
+  pub readonly calendar: List<Island>,
+  // The wheels that she has sold, by day and place.
+  sold: Map<(Size, Island, Cheese), Size> = Map(),
+}
+
+// The market visits every island that has no dairy, in an order that the seed chooses, and then
+// starts round again.
+pub fn Market.new(seed: Int) -> Market {
+  var rng = random.stream(seed, 1), towns = Island.all.filter(island => made_on(island) is none)
+  rng.shuffle(edit towns)
+  Market { calendar: List.filled_by(market_days, day => towns[day % towns.size]) }
+}
+
+pub fn made_on(island: Island) -> Cheese? {
+  try Cheese.all.first_where(cheese => cheese.dairy == island)
+}
+
+// Returns what the next wheel fetches. Each sale takes a coin off the price for the rest of the
+// day.
+pub fn Market.price(self, day: Size, island: Island, cheese: Cheese) -> Size {
+  usual = cheese.cost + cheese.markup * island.steps_to(cheese.dairy)
+  opening = if @calendar.get(day) == island { usual * 3 / 2 } else { usual }
+  max(opening - (@sold.get((day, island, cheese)) else 0), 1)
+}
+
+// Sells one wheel, and returns what it fetched.
+pub fn Market.sell(edit self, day: Size, island: Island, cheese: Cheese) -> Size {
+  price = @price(day, island, cheese)
+  @sold.get_or_insert((day, island, cheese), 0) += 1
+  price
+}
