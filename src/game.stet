@@ -4,7 +4,7 @@ import ./market { Cheese, Market, made_on }
 import ./marsh { Marsh }
 
 pub const starting_purse = 40
-pub const boat_price = 800
+pub const boat_price = 1500
 pub const pack_room = 8
 
 // A footbridge bears the peddler and this many wheels.
