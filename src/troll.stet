@@ -54,6 +54,7 @@ data Sighting { bank: Island, time: Time }
 pub type Troll {
   pub readonly temper: Temper,
   pub readonly toll: Toll = opening_toll,
+  pub readonly last_toll: Toll = opening_toll,
   pub readonly reason: Reason = :opening,
   pub readonly from_peddler: Size = 0,
   pub readonly from_villagers: Size = 0,
@@ -108,6 +109,7 @@ pub fn Troll.revise(edit self, signs: Signs) {
   if @lesson is none and @hours_without_lesson % patience_hours == 0 { @hunch = max(@hunch - 1, 1) }
 
   @reason = @lesson else @reading_of_trade(signs)
+  @last_toll = @toll
   @toll = @wanted_toll().clamp(1, max_toll)
   if @lesson is not none { @hunch = @toll }
   if @is_at_war() { @hunch = min(@hunch, @toll) }

@@ -2,6 +2,7 @@
 import extra/term_ui as ui
 import extra/tui { Key }
 import ./app { App }
+import ./chart
 import ./clock { Time, market_days }
 import ./delta { Crossing, Direction }
 import ./game { Game }
@@ -25,6 +26,7 @@ table selling_keys(cheese: Cheese) -> (Char, Char) {
 pub fn show(edit state: App) {
   time = state.game.marsh.time
   ui.label("Day {time.day() + 1} of {market_days}  {time.clock_face()}  {tide(time)}")
+  ui.canvas(height: :fixed(chart.rows), (edit frame) => chart.draw(edit frame, state.game))
   ui.label("You are on {state.game.island.title}  Purse {state.game.purse}")
   ui.label("Pack {state.game.pack.size}")
   ways_out(state.game)

@@ -1,0 +1,28 @@
+fn drawn(played: Game) -> Text {
+  var frame = Frame.new((columns, rows))
+  draw(edit frame, played)
+  frame.text()
+}
+
+test "the chart names every island and troll" {
+  chart = drawn(Game.new(1))
+  expect Island.all.all(island => chart.contains(island.title))
+  expect Bridge.all.all(bridge => chart.contains(bridge.troll))
+  expect chart.count("dairy") == 3 and chart.count("MARKET") == 1 and chart.count("@ you") == 1
+}
+
+test "the chart follows the tide, a repair and the price war" {
+  var played = Game.new(1)
+  expect not drawn(played).contains("ooo") and not drawn(played).contains("┼┼┼")
+  played.play(:cross(:bridge(:grub)))
+  played.play(:repair(:north))
+  played.play(:wait)
+  expect drawn(played).contains("ooo") and drawn(played).contains("┼┼┼")
+  expect drawn(played).lines()[1].contains("!{played.marsh.troll(:snag).toll} ═█ Mouldwarp")
+}
+
+test "every footbridge runs the way that it's drawn" {
+  for crossing in crossings {
+    expect crossing is not :footbridge(_) or runs_across(crossing)
+  }
+}
