@@ -1,18 +1,20 @@
-// What the screen shows, and what each key does.
+// How the screen is laid out, and what each key does.
 import extra/term_ui as ui
-import extra/tui { Key }
+import extra/tui { Key, Style }
 import ./app { App }
 import ./chart
-import ./clock { Time, market_days }
-import ./delta { Crossing, Direction }
-import ./game { Game }
+import ./delta { Direction }
 import ./market { Cheese }
+import ./panels
 
-table arrow(direction: Direction) -> (Key, Str) {
-  :north => (:up, "↑")
-  :west  => (:left, "←")
-  :east  => (:right, "→")
-  :south => (:down, "↓")
+const screen_columns = 80
+const screen_rows = 24
+
+table arrow_key(direction: Direction) -> Key {
+  :north => :up
+  :west  => :left
+  :east  => :right
+  :south => :down
 }
 
 // The first key sells one wheel, and the second sells them all.
@@ -24,16 +26,40 @@ table selling_keys(cheese: Cheese) -> (Char, Char) {
 
 // This runs again after every key, so the state may change only inside a handler.
 pub fn show(edit state: App) {
-  time = state.game.marsh.time
-  ui.label("Day {time.day() + 1} of {market_days}  {time.clock_face()}  {tide(time)}")
-  ui.canvas(height: :fixed(chart.rows), (edit frame) => chart.draw(edit frame, state.game))
-  ui.label("You are on {state.game.island.title}  Purse {state.game.purse}")
-  ui.label("Pack {state.game.pack.size}")
-  ways_out(state.game)
-  ui.label(state.warning)
+  ui.with_size((columns, rows) => {
+    if columns < screen_columns or rows < screen_rows {
+      ui.text(
+        "The marsh needs a window of {screen_columns} by {screen_rows}. Enlarge this one, or press q to quit."
+      )
+    } else {
+      margins = ((columns - screen_columns) / 2, (rows - screen_rows) / 2)
+      ui.column(padding: margins, () => board(state))
+      handle_moves(edit state)
+    }
+  })
 
+  if ui.is_pressed(:char('q')) { ui.quit() }
+}
+
+fn board(state: App) {
+  panels.status(state.game)
+  ui.row(height: :fixed(chart.rows), gap: 2, () => {
+    ui.canvas(width: :fixed(chart.columns), (edit frame) => chart.draw(edit frame, state.game))
+    ui.column(width: :fill, () => panels.prices(state.game))
+  })
+
+  ui.column(height: :fixed(panels.way_rows), () => panels.ways_out(state.game))
+  ui.column(height: :fixed(2), () => ui.label(state.warning, style: Style {
+    color: :red,
+    bold: true,
+  }))
+
+  ui.label("arrows cross  b/B buy  c/s/m sell  w wait  o odd job  q quit", style: panels.muted)
+}
+
+fn handle_moves(edit state: App) {
   for direction in Direction.all {
-    if ui.is_pressed(arrow(direction).0) { state.cross(state.game.island.road(direction)) }
+    if ui.is_pressed(arrow_key(direction)) { state.cross(state.game.island.road(direction)) }
   }
 
   for cheese in Cheese.all {
@@ -45,40 +71,11 @@ pub fn show(edit state: App) {
   if ui.is_pressed(:char('b')) { state.play(:buy) }
   if ui.is_pressed(:char('B')) { state.repeat(:buy) }
   if ui.is_pressed(:char('f')) { state.cross(state.game.island.ford()) }
-  if ui.is_pressed(:char('p')) { state.cross(planks(state.game)) }
+  if ui.is_pressed(:char('p')) {
+    state.cross(state.game.island.footbridge().map(planks => :footbridge(planks)))
+  }
+
   if ui.is_pressed(:char('r')) { state.repair() }
   if ui.is_pressed(:char('w')) { state.play(:wait) }
   if ui.is_pressed(:char('o')) { state.play(:odd_job) }
-  if ui.is_pressed(:char('q')) { ui.quit() }
-}
-
-fn tide(time: Time) -> Text {
-  turn = time.turn_of_tide()
-  day = if turn.day() > time.day() { " tomorrow" } else { "" }
-  "Low water {if time.is_low_water() { "until" } else { "at" }} {turn.clock_face()}{day}"
-}
-
-fn ways_out(played: Game) {
-  for direction in Direction.all {
-    if played.island.road(direction) is some(road) { way_out(played, arrow(direction).1, road) }
-  }
-
-  if played.island.ford() is some(ford) { way_out(played, "f", ford) }
-  if planks(played) is some(footbridge) { way_out(played, "p", footbridge) }
-}
-
-fn planks(played: Game) -> Crossing? { :footbridge(try played.island.footbridge()) }
-
-fn way_out(played: Game, key: Str, crossing: Crossing) {
-  bank = crossing.far_bank(played.island) else panic("a way out starts here")
-  name = match crossing {
-    :bridge(bridge) => "{bridge.troll}'s bridge"
-    :causeway(_) => "causeway"
-    :ford(_) => "ford"
-    :footbridge(_) => "footbridge"
-  }
-
-  toll = played.marsh.toll(crossing)
-  price = if toll == 0 { "free" } else { "toll {toll}" }
-  ui.label("{key} {bank.title.pad_end(9)} {name.pad_end(15)} {crossing.minutes()} min  {price}")
 }

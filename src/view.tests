@@ -1,11 +1,23 @@
 // A Session runs the view with no terminal.
+import ./delta { Island }
 
 const up = "\x1b[A"
 const right = "\x1b[C"
 
 // Returns the text on the screen after these keys are typed.
-fn screen_after(keys: Str) -> Text {
-  var state = App.new(1), session = ui.Session.new((80, 24))
+fn screen_after(keys: Str, size: (Int, Int) = (80, 24)) -> Text {
+  var state = App.new(1)
+  type_into(edit state, keys, size)
+}
+
+fn island_after(keys: Str) -> Island {
+  var state = App.new(1)
+  _ = type_into(edit state, keys)
+  state.game.island
+}
+
+fn type_into(edit state: App, keys: Str, size: (Int, Int) = (80, 24)) -> Text {
+  var session = ui.Session.new(size)
   session.send_keys(keys)
   frame = session.render((edit provider) => with ui.View = edit provider { show(edit state) })
   frame.text()
@@ -17,7 +29,7 @@ test "the screen lists the ways off the island" {
 }
 
 test "an arrow takes the road in its direction" {
-  expect screen_after(right).contains("You are on Highmoot")
+  expect island_after(right) == :highmoot
   expect screen_after(up).contains("There's no such crossing here.")
 }
 
@@ -25,7 +37,7 @@ test "w waits for the tide, and f wades the ford" {
   expect screen_after("f").contains("The ford is too deep until low water.")
   expect screen_after("").contains("Day 1 of 10  8:00  Low water at 9:00")
   expect screen_after("w").contains("Low water until 13:00")
-  expect screen_after("wf").contains("You are on Highmoot")
+  expect island_after("wf") == :highmoot
   expect screen_after("wwwww").contains("Low water at 10:00 tomorrow")
 }
 
@@ -38,7 +50,7 @@ test "the toll on the screen comes out of the purse" {
 test "r repairs a footbridge, and p takes its planks" {
   expect screen_after("r").contains("There's no such crossing here.")
   expect screen_after("{right}p").contains("The footbridge is in ruins.")
-  expect screen_after("{right}rp").contains("You are on Mouldwarp")
+  expect island_after("{right}rp") == :mouldwarp
 }
 
 test "a small letter trades one wheel, and a capital trades all that it can" {
@@ -47,4 +59,24 @@ test "a small letter trades one wheel, and a capital trades all that it can" {
   expect not screen_after("B").contains("full")
     and screen_after("BB").contains("Your pack is full.")
   expect screen_after("M").contains("You have no marsh blue to sell.")
+}
+
+test "the prices show where she stands and what her next wheel fetches" {
+  expect screen_after("").contains("Highmoot      5   12   12")
+  expect screen_after("B{right}cc").contains("Highmoot      3   12   12")
+  expect screen_after("").contains("Market today: Midden")
+}
+
+test "a troll says why his toll moved" {
+  expect screen_after("{right}w").contains("toll 5▲  \"She paid, so she'll pay more.\"")
+}
+
+test "a small window asks for more room, and takes no moves that she can't see" {
+  var state = App.new(1)
+  expect type_into(edit state, right, each((79, 24), (80, 23))).contains("Enlarge")
+  expect state.game.island == :curdle
+}
+
+test "a large window shows the same board" {
+  expect screen_after("", (121, 41)).words().list() == screen_after("").words().list()
 }

@@ -28,9 +28,9 @@ fn main() {
   :started(child) = exec.start(program, options) else panic("it didn't start")
   terminal = Exec.stream(child, :input) else panic("it has no terminal")
   var screen = tui.Pane.new(80, 24, 0)
-  wait_for(terminal, edit screen, "You are on Curdle")
+  wait_for(terminal, edit screen, "Purse 40")
   terminal.add("\x1b[C".bytes)
-  wait_for(terminal, edit screen, "You are on Highmoot")
+  wait_for(terminal, edit screen, "Purse 37")
   terminal.add("q".bytes)
 
   // Read to the end, since it can't end while the terminal's buffer is full.
