@@ -1,49 +1,45 @@
 // The state of the interface around a game.
 import ./delta { Crossing }
-import ./game { Game, Move, Refusal, footbridge_load }
+import ./game { Game, Move, Refusal }
+import ./news
 
 pub data App {
   game: Game,
-  // Why the last key did nothing, or empty.
-  warning: Text = "",
+  // What the last key did, or why it did nothing.
+  message: Text = "",
+  is_refusal: Bool = false,
+  // What the trolls did at the last bell. It stays up while she trades.
+  marsh_news: Text = "",
 }
 
 pub fn App.new(seed: Int) -> App { App { game: Game.new(seed) } }
 
-pub fn App.play(edit self, move: Move) {
-  @warning.clear()
-  @game.play(move) catch refusal { @warning = explain(refusal) }
-}
-
-// Makes the move as many times as the rules allow. Only a refusal of the first is worth a warning.
-pub fn App.repeat(edit self, move: Move) {
-  @play(move)
-  if not @warning.is_empty() { return }
-  loop {
-    @game.play(move) catch _ { return }
+// With `repeats`, she makes the move as many times as the rules allow.
+pub fn App.play(edit self, move: Move, repeats: Bool = false) {
+  before = copy @game
+  @game.play(move) catch refusal { return @refuse(refusal) }
+  while repeats {
+    @game.play(move) catch _ { break }
   }
+
+  @message = news.of_move(move, before, @game)
+  @is_refusal = false
+  if @game.marsh.time != before.marsh.time { @marsh_news = news.of_marsh(before, @game) }
 }
 
 pub fn App.cross(edit self, crossing: Crossing?) {
-  if crossing is some(chosen) { @play(:cross(chosen)) } else { @warning = explain(:not_from_here) }
+  if crossing is some(chosen) { @play(:cross(chosen)) } else { @refuse(:not_from_here) }
 }
 
 pub fn App.repair(edit self) {
-  footbridge = @game.island.footbridge()
-  if footbridge is some(ruin) { @play(:repair(ruin)) } else { @warning = explain(:not_from_here) }
+  if @game.island.footbridge() is some(ruin) {
+    @play(:repair(ruin))
+  } else {
+    @refuse(:not_from_here)
+  }
 }
 
-fn explain(refusal: Refusal) -> Text {
-  match refusal {
-    :game_over => "The game is over."
-    :not_from_here => "There's no such crossing here."
-    :high_water => "The ford is too deep until low water."
-    :in_ruins => "The footbridge is in ruins. Press r to repair it."
-    :already_standing => "The footbridge doesn't need repair."
-    :too_heavy => "The footbridge won't bear more than {footbridge_load} wheels."
-    :no_dairy => "There's no dairy here."
-    :pack_full => "Your pack is full."
-    :none_to_sell(cheese) => "You have no {cheese.title} to sell."
-    :too_dear(price) => "That costs {price.with_noun("coin", "coins")}, which you don't have."
-  }
+fn App.refuse(edit self, refusal: Refusal) {
+  @message = news.of_refusal(refusal)
+  @is_refusal = true
 }

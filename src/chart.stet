@@ -87,7 +87,14 @@ fn draw_island(edit frame: Frame, water: Color, played: Game, island: Island) {
 
   land = Style { color: chalk, background: grass }
   is_market = played.market.calendar.get(played.marsh.time.day()) == island
-  banner = if made_on(island) is not none { "dairy" } else if is_market { "MARKET" } else { "" }
+  banner = if made_on(island) is some(cheese) {
+    cheese.title
+  } else if is_market {
+    "MARKET"
+  } else {
+    ""
+  }
+
   frame.put(left + 2, top, centered(banner, 9), Style { ..land, color: gold, bold: is_market })
   frame.put(left + 1, top + 1, centered(island.title, 11), Style { ..land, bold: true })
   frame.put(left + 2, top + 2, centered("", 9), land)

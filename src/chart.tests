@@ -8,7 +8,9 @@ test "the chart names every island and troll" {
   chart = drawn(Game.new(1))
   expect Island.all.all(island => chart.contains(island.title))
   expect Bridge.all.all(bridge => chart.contains(bridge.troll))
-  expect chart.count("dairy") == 3 and chart.count("MARKET") == 1 and chart.count("@ you") == 1
+  expect ["curd", "smoked", "marbled"].all(cheese => chart.count(cheese) == 1)
+    and chart.count("MARKET") == 1
+    and chart.count("@ you") == 1
 }
 
 test "the chart follows the tide, a repair and the price war" {

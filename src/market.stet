@@ -4,10 +4,10 @@ import ./clock { market_days }
 import ./delta { Island }
 
 // `markup` is what a wheel gains for each step that it's carried from its dairy.
-pub table Cheese | title: Str   | dairy: Island | cost: Size | markup: Size {
-  curd           | "curd"       | :curdle       | 3          | 2
-  smoked         | "smoked"     | :smokeholm    | 6          | 2
-  marsh_blue     | "marsh blue" | :mouldwarp    | 9          | 3
+pub table Cheese | title: Str | dairy: Island | cost: Size | markup: Size {
+  curd           | "curd"     | :curdle       | 3          | 2
+  smoked         | "smoked"   | :smokeholm    | 6          | 2
+  marbled        | "marbled"  | :mouldwarp    | 9          | 3
 }
 
 pub type Market {

@@ -24,9 +24,9 @@ table arrow(direction: Direction) -> Str {
 
 // Each cheese's heading begins with the key that sells it.
 table heading(cheese: Cheese) -> Str {
-  :curd       => "curd"
-  :smoked     => "smok"
-  :marsh_blue => "m.bl"
+  :curd    => "curd"
+  :smoked  => "smok"
+  :marbled => "marb"
 }
 
 // What a troll says about his toll.

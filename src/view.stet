@@ -1,6 +1,6 @@
 // How the screen is laid out, and what each key does.
 import extra/term_ui as ui
-import extra/tui { Key, Style }
+import extra/tui { Key, Run, Style }
 import ./app { App }
 import ./chart
 import ./delta { Direction }
@@ -19,9 +19,9 @@ table arrow_key(direction: Direction) -> Key {
 
 // The first key sells one wheel, and the second sells them all.
 table selling_keys(cheese: Cheese) -> (Char, Char) {
-  :curd       => ('c', 'C')
-  :smoked     => ('s', 'S')
-  :marsh_blue => ('m', 'M')
+  :curd    => ('c', 'C')
+  :smoked  => ('s', 'S')
+  :marbled => ('m', 'M')
 }
 
 // This runs again after every key, so the state may change only inside a handler.
@@ -49,10 +49,13 @@ fn board(state: App) {
   })
 
   ui.column(height: :fixed(panels.way_rows), () => panels.ways_out(state.game))
-  ui.column(height: :fixed(2), () => ui.label(state.warning, style: Style {
-    color: :red,
-    bold: true,
-  }))
+  ui.column(height: :fixed(2), () => ui.styled_text([
+    Run {
+      text: "{state.message} ",
+      style: Style { color: if state.is_refusal { :red } else { :green } },
+    },
+    Run { text: state.marsh_news, style: Style { color: :cyan } },
+  ]))
 
   ui.label("arrows cross  b/B buy  c/s/m sell  w wait  o odd job  q quit", style: panels.muted)
 }
@@ -65,11 +68,11 @@ fn handle_moves(edit state: App) {
   for cheese in Cheese.all {
     (one, all) = selling_keys(cheese)
     if ui.is_pressed(:char(one)) { state.play(:sell(cheese)) }
-    if ui.is_pressed(:char(all)) { state.repeat(:sell(cheese)) }
+    if ui.is_pressed(:char(all)) { state.play(:sell(cheese), repeats: true) }
   }
 
   if ui.is_pressed(:char('b')) { state.play(:buy) }
-  if ui.is_pressed(:char('B')) { state.repeat(:buy) }
+  if ui.is_pressed(:char('B')) { state.play(:buy, repeats: true) }
   if ui.is_pressed(:char('f')) { state.cross(state.game.island.ford()) }
   if ui.is_pressed(:char('p')) {
     state.cross(state.game.island.footbridge().map(planks => :footbridge(planks)))

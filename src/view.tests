@@ -58,7 +58,7 @@ test "a small letter trades one wheel, and a capital trades all that it can" {
   expect screen_after("Bc").contains("Pack 7") and screen_after("BC").contains("Pack 0")
   expect not screen_after("B").contains("full")
     and screen_after("BB").contains("Your pack is full.")
-  expect screen_after("M").contains("You have no marsh blue to sell.")
+  expect screen_after("M").contains("You have no marbled to sell.")
 }
 
 test "the prices show where she stands and what her next wheel fetches" {
@@ -79,4 +79,19 @@ test "a small window asks for more room, and takes no moves that she can't see" 
 
 test "a large window shows the same board" {
   expect screen_after("", (121, 41)).words().list() == screen_after("").words().list()
+}
+
+test "each move is told with what it cost or earned" {
+  expect screen_after("B").contains("You buy 8 wheels of curd for 24 coins.")
+  expect screen_after(right).contains("You pay Grub 3 coins, and cross to Highmoot.")
+  expect screen_after("bbb{right}C").contains("You sell 3 wheels of curd for 12 coins.")
+}
+
+test "the bell brings news of the trolls, which stays up while she trades" {
+  expect screen_after("b{right}wc").contains("Grub smells money, 3→5.")
+  expect screen_after("wfw").contains("Grub is fooled, 4→2.")
+  expect screen_after("{right}rw").contains("Snag cuts prices, 4→2.")
+  expect screen_after("{right}r" + "w".repeat(9)).contains("A new day dawns.")
+  unwrapped = screen_after("{right}r" + "w".repeat(10)).words().list().join(" ")
+  expect unwrapped.contains("The footbridge by Snag washes out.")
 }

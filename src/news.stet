@@ -1,0 +1,76 @@
+// Tells the player what a move did, by comparing the game before and after it.
+import ./delta { Bridge, Crossing, Footbridge }
+import ./game { Game, Move, Refusal, footbridge_load, odd_job_wage }
+import ./market { made_on }
+
+fn coins(count: Int) -> Text { count.with_noun("coin", "coins") }
+
+fn wheels(count: Int) -> Text { count.with_noun("wheel", "wheels") }
+
+// The move may have been made several times, as when she fills her pack.
+pub fn of_move(move: Move, before: Game, after: Game) -> Text {
+  money = coins((after.purse - before.purse).abs())
+  load = wheels((after.pack.size - before.pack.size).abs())
+  match move {
+    :cross(crossing) => "You {manner(crossing, money)} to {after.island.title}."
+    :buy => {
+      cheese = made_on(after.island) else panic("she bought at a dairy")
+      "You buy {load} of {cheese.title} for {money}."
+    }
+    :sell(cheese) => "You sell {load} of {cheese.title} for {money}."
+    :repair(planks) => "You lay new planks and put up a sign: FREE. {planks.beside.troll} glowers."
+    :wait => "You sit on your pack and look as if you had all day."
+    :odd_job => "You gut eels for an hour, and earn {coins(odd_job_wage)}."
+  }
+}
+
+fn manner(crossing: Crossing, toll: Str) -> Text {
+  match crossing {
+    :bridge(bridge) => "pay {bridge.troll} {toll}, and cross"
+    :causeway(_) => "trudge through the reeds"
+    :ford(_) => "hitch up your skirts and wade"
+    :footbridge(_) => "tiptoe over the planks"
+  }
+}
+
+// What has changed in the marsh that she'd care about.
+pub fn of_marsh(before: Game, after: Game) -> Text {
+  if after.marsh.time.hour() == before.marsh.time.hour() or after.is_over() { return "" }
+  var items = List<Text>()
+  if after.marsh.time.day() > before.marsh.time.day() { items.push("A new day dawns.") }
+  for planks in Footbridge.all {
+    if before.marsh.is_standing(planks) and not after.marsh.is_standing(planks) {
+      items.push("The footbridge by {planks.beside.troll} washes out.")
+    }
+  }
+
+  for bridge in Bridge.all {
+    (was, now) = (before.marsh.troll(bridge), after.marsh.troll(bridge))
+    change = "{now.last_toll}→{now.toll}"
+    if now.is_at_war() and not was.is_at_war() {
+      items.push("{bridge.troll} cuts prices, {change}.")
+    }
+
+    if now.reason is :she_paid { items.push("{bridge.troll} smells money, {change}.") }
+    if now.reason is :she_slipped_by | :she_went_far_round {
+      items.push("{bridge.troll} is fooled, {change}.")
+    }
+  }
+
+  items.join(" ")
+}
+
+pub fn of_refusal(refusal: Refusal) -> Text {
+  match refusal {
+    :game_over => "The game is over."
+    :not_from_here => "There's no such crossing here."
+    :high_water => "The ford is too deep until low water."
+    :in_ruins => "The footbridge is in ruins. Press r to repair it."
+    :already_standing => "The footbridge doesn't need repair."
+    :too_heavy => "The footbridge won't bear more than {footbridge_load} wheels."
+    :no_dairy => "There's no dairy here."
+    :pack_full => "Your pack is full."
+    :none_to_sell(cheese) => "You have no {cheese.title} to sell."
+    :too_dear(price) => "That costs {coins(price)}, which you don't have."
+  }
+}
