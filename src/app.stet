@@ -3,8 +3,17 @@ import ./delta { Crossing }
 import ./game { Game, Move, Refusal }
 import ./news
 
+// A random seed is kept short, so that it's easy to pass to a friend.
+const random_seeds = 100_000
+
+// `board` gives way to the ending once the game is over.
+pub type Page = board | help | takings
+
 pub data App {
+  seed: Int,
   game: Game,
+  page: Page = :board,
+  is_confirming_quit: Bool = false,
   // What the last key did, or why it did nothing.
   message: Text = "",
   is_refusal: Bool = false,
@@ -12,7 +21,13 @@ pub data App {
   marsh_news: Text = "",
 }
 
-pub fn App.new(seed: Int) -> App { App { game: Game.new(seed) } }
+pub fn App.new(seed: Int) -> App { App { seed, game: Game.new(seed) } }
+
+pub fn random_seed() -> Int { Random.below(random_seeds) }
+
+pub fn App.toggle(edit self, page: Page) {
+  @page = if @page == page { :board } else { page }
+}
 
 // With `repeats`, she makes the move as many times as the rules allow.
 pub fn App.play(edit self, move: Move, repeats: Bool = false) {

@@ -6,7 +6,7 @@ import io
 import screen_io { ScreenIo }
 import terminal
 import extra/term_ui as ui
-import ./app { App }
+import ./app { App, random_seed }
 import ./view
 
 // Peddle cheese across a marsh of troll bridges, and earn a boat in ten days.
@@ -15,9 +15,6 @@ data Options {
 }
 
 Options is cli.Cli { seed as "--seed N" }
-
-// A random seed is kept short, so that it's easy to pass to a friend.
-const random_seeds = 100_000
 
 // How long the program has to finish after a signal such as SIGTERM.
 const time_to_stop = 5s
@@ -37,7 +34,7 @@ fn run_on_screen(edit app: App) -> ui.Ending {
 
 fn main() -> u8 {
   options = cli.read<Options>("price-of-bridges") catch e { return cli.report(e) }
-  var app = App.new(options.seed else Random.below(random_seeds))
+  var app = App { ..App.new(options.seed else random_seed()), page: :help }
   ending = run_on_screen(edit app) catch e {
     return io.report(1, "price-of-bridges: can't use the terminal: {e}")
   }

@@ -13,10 +13,10 @@ with Env = FakeEnv.new(),
 test "q quits, and the terminal is put back" {
   // If the q were lost, the program would rightly keep running.
   run_as_written()
-  Stdin.after(1s, "\x1b[C")
-  Stdin.after(2s, "q")
+  Stdin.after(1s, "\r\x1b[C")
+  Stdin.after(2s, "qy")
   expect main() == 0 and Terminal.mode is :normal
-  expect Stdout.out.contains("Highmoot")
+  expect Stdout.out.contains("You pay Grub")
 }
 
 test "Ctrl-C isn't a success" {

@@ -1,10 +1,11 @@
 // How the screen is laid out, and what each key does.
 import extra/term_ui as ui
 import extra/tui { Key, Run, Style }
-import ./app { App }
+import ./app { App, random_seed }
 import ./chart
 import ./delta { Direction }
 import ./market { Cheese }
+import ./pages
 import ./panels
 
 const screen_columns = 80
@@ -33,12 +34,48 @@ pub fn show(edit state: App) {
       )
     } else {
       margins = ((columns - screen_columns) / 2, (rows - screen_rows) / 2)
-      ui.column(padding: margins, () => board(state))
-      handle_moves(edit state)
+      ui.column(height: :fill, padding: margins, () => current_page(edit state))
     }
   })
 
-  if ui.is_pressed(:char('q')) { ui.quit() }
+  if ui.is_pressed(:char('q')) { ask_to_quit(edit state) }
+  if state.is_confirming_quit { quit_dialog(edit state) }
+}
+
+fn current_page(edit state: App) {
+  match state.page {
+    :help => pages.help()
+    :takings => pages.takings(state.game)
+    :board => if state.game.ending() is some(how) {
+      pages.ending(state.game, how, state.seed)
+      if ui.is_pressed(:char('n')) { state = App.new(random_seed()) }
+      if ui.is_pressed(:char('a')) { state = App.new(state.seed) }
+    } else {
+      board(state)
+      handle_moves(edit state)
+    }
+  }
+
+  if ui.is_pressed(:char('?')) { state.toggle(:help) }
+  if ui.is_pressed(:char('t')) { state.toggle(:takings) }
+  if ui.is_pressed(:enter) or ui.is_pressed(:escape) { state.page = :board }
+}
+
+// Games aren't saved, so a stray q mustn't end one that's under way.
+fn ask_to_quit(edit state: App) {
+  is_under_way = state.game.marsh.time.minutes > 0 and not state.game.is_over()
+  if is_under_way { state.is_confirming_quit = true } else { ui.quit() }
+}
+
+fn quit_dialog(edit state: App) {
+  ui.dialog("quit", "Give up this game?", () => {
+    if ui.is_pressed(:char('y'), help: "quit") { ui.quit() }
+    if ui.is_pressed(:char('n'), help: "play on") or ui.is_pressed(:escape) {
+      state.is_confirming_quit = false
+    }
+
+    ui.key_help()
+  })
 }
 
 fn board(state: App) {
@@ -57,7 +94,10 @@ fn board(state: App) {
     Run { text: state.marsh_news, style: Style { color: :cyan } },
   ]))
 
-  ui.label("arrows cross  b/B buy  c/s/m sell  w wait  o odd job  q quit", style: panels.muted)
+  ui.label(
+    "arrows cross  b/B buy  c/s/m sell  w wait  o odd job  t trolls  ? help  q quit",
+    style: panels.muted,
+  )
 }
 
 fn handle_moves(edit state: App) {

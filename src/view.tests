@@ -1,5 +1,6 @@
 // A Session runs the view with no terminal.
 import ./delta { Island }
+import ./players { canny }
 
 const up = "\x1b[A"
 const right = "\x1b[C"
@@ -94,4 +95,37 @@ test "the bell brings news of the trolls, which stays up while she trades" {
   expect screen_after("{right}r" + "w".repeat(9)).contains("A new day dawns.")
   unwrapped = screen_after("{right}r" + "w".repeat(10)).words().list().join(" ")
   expect unwrapped.contains("The footbridge by Snag washes out.")
+}
+
+test "the help fits on its page, and no move is made behind it" {
+  expect screen_after("?").contains("wait for the hour to change")
+    and not screen_after("?").contains("…")
+  expect island_after("?{right}") == :curdle and island_after("?\r{right}") == :highmoot
+}
+
+test "t shows where her tolls went" {
+  lines = screen_after("{right}t").lines().map(line => line.words().list().join(" "))
+  expect lines.has("│ Grub shrewd 3 3 0 │") and lines.has("│ Paid 3 0 │")
+}
+
+test "q asks before it ends a game that's under way" {
+  (keys, quits) = each(("q", true), ("wq", false), ("wqn", false), ("wqy", true), ("wqny", false))
+  var state = App.new(1), session = ui.Session.new((80, 24))
+  session.send_keys(keys)
+  _ = session.render((edit provider) => with ui.View = edit provider { show(edit state) })
+  expect session.has_quit() == quits
+}
+
+test "ten idle days end without a boat, and the marsh can be played again" {
+  idle = "w".repeat(100)
+  expect screen_after(idle).contains("You are 1460 short of a boat.")
+  expect screen_after("{idle}a") == screen_after("")
+  expect screen_after("{idle}n").contains("Day 1 of 10  8:00")
+}
+
+test "a winner sees her boat and her accounts" {
+  var state = App { seed: 1, game: canny.play(1) }
+  screen = type_into(edit state, "")
+  expect screen.contains("A boat of your own") and screen.contains("-{state.game.spent_on_tolls}")
+  expect not screen.contains("…")
 }
