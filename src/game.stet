@@ -1,7 +1,7 @@
 // One game: the peddler, and what she may do. This knows nothing about the screen.
-import ./delta { Crossing, Footbridge, Island }
+import ./delta { Bridge, Crossing, Footbridge, Island }
 import ./market { Cheese, Market, made_on }
-import ./marsh { Marsh }
+import ./marsh { Marsh, same_tolls }
 
 pub const starting_purse = 40
 pub const boat_price = 1500
@@ -43,6 +43,9 @@ pub type Game {
   pub readonly spent_on_tolls: Size = 0,
   pub readonly spent_on_timber: Size = 0,
 }
+  claim @purse == starting_purse + @earned - @spent_on_cheese - @spent_on_tolls - @spent_on_timber
+  claim @marsh.trolls.sum(keeper => keeper.from_peddler) == @spent_on_tolls
+  claim @pack.size <= pack_room
 
 pub fn Game.new(seed: Int) -> Game { Game { marsh: Marsh.new(seed), market: Market.new(seed) } }
 
@@ -56,6 +59,26 @@ pub fn Game.is_over(self) -> Bool { @ending() is not none }
 pub fn Game.wheels_of(self, cheese: Cheese) -> Size { @pack.count(wheel => wheel == cheese) }
 
 pub fn Game.play(edit self, move: Move) {
+  claim if fails { identical(self, old self) }
+  claim if (old self).is_over() { fails }
+
+  // A posted toll holds until the hour changes.
+  claim if @marsh.time.hour() == (old @marsh).time.hour() {
+    same_tolls((old @marsh).trolls, @marsh.trolls)
+  }
+
+  // A crossing costs what was posted as she set out.
+  claim if succeeds and move is :cross(crossing) {
+    @purse
+      == old @purse - if crossing is :bridge(bridge) { (old @marsh).troll(bridge).toll } else { 0 }
+  }
+
+  // The troll whom she paid gets all of it, and no other troll gets any.
+  claim every bridge: Bridge {
+    paid = if move == :cross(:bridge(bridge)) { old @purse - @purse } else { 0 }
+    @marsh.troll(bridge).from_peddler == (old @marsh).troll(bridge).from_peddler + paid
+  }
+
   if @is_over() { fail Refusal.game_over }
   match move {
     :cross(crossing) => @cross(crossing)

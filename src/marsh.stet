@@ -20,6 +20,19 @@ pub type Marsh {
   washed_out_at: [Size; footbridge_count] = [0; footbridge_count],
   rng: Rng,
 }
+  claim @trolls.sum(keeper => keeper.from_villagers) == @paid_by_villagers
+  // A posted toll holds until the hour changes.
+  claim every method {
+    if @time.hour() == (old @time).hour() { same_tolls(old @trolls, @trolls) }
+  }
+
+pub spec fn same_tolls(before: [Troll; bridge_count], after: [Troll; bridge_count]) -> Bool {
+  every at in 0..bridge_count { after[at].toll == before[at].toll }
+}
+
+spec fn same_from_peddler(before: [Troll; bridge_count], after: [Troll; bridge_count]) -> Bool {
+  every at in 0..bridge_count { after[at].from_peddler == before[at].from_peddler }
+}
 
 // The seed deals out the tempers, three of each, and then the villagers' errands.
 pub fn Marsh.new(seed: Int) -> Marsh {
@@ -49,6 +62,12 @@ pub fn Marsh.open(edit self, footbridge: Footbridge) {
 
 // Takes the peddler across, and returns what she paid. She pays as she sets out.
 pub fn Marsh.carry_peddler(edit self, crossing: Crossing, from: Island, to: Island) -> Size {
+  claim result == (old self).toll(crossing)
+  claim every bridge: Bridge {
+    share = if crossing == :bridge(bridge) { result } else { 0 }
+    @troll(bridge).from_peddler == (old self).troll(bridge).from_peddler + share
+  }
+
   @show_peddler(from)
   var paid: Size = 0
   if crossing is :bridge(bridge) { paid = @trolls[Int(bridge)].collect(:peddler) }
@@ -58,13 +77,23 @@ pub fn Marsh.carry_peddler(edit self, crossing: Crossing, from: Island, to: Isla
 }
 
 pub fn Marsh.pass(edit self, minutes: Size) {
+  claim @time.minutes == old @time.minutes + minutes
+  claim same_from_peddler(old @trolls, @trolls)
+
   end = @time.after(minutes)
-  while @time.hour() < end.hour() { @ring_bell() }
+  while @time.hour() < end.hour() {
+    invariant same_from_peddler(old @trolls, @trolls)
+
+    @ring_bell()
+  }
+
   @time = end
 }
 
 // Only the trolls whose bridges touch an island can see who is on it.
 fn Marsh.show_peddler(edit self, island: Island) {
+  claim @time == old @time and same_from_peddler(old @trolls, @trolls)
+
   for bridge in Bridge.all {
     if Crossing.bridge(bridge).touches(island) { @trolls[Int(bridge)].see_peddler(island, @time) }
   }
@@ -72,6 +101,9 @@ fn Marsh.show_peddler(edit self, island: Island) {
 
 // Ends the hour. All of the trolls read the signs before any of them repaints his own.
 fn Marsh.ring_bell(edit self) {
+  claim @time.hour() == (old @time).hour() + 1
+  claim same_from_peddler(old @trolls, @trolls)
+
   for _ in 0..villagers.errands_per_hour { @run_errand() }
   signs = Bridge.all.map(bridge => @signs_near(bridge))
   for at in 0..bridge_count { @trolls[at].revise(signs[at]) }
@@ -79,6 +111,8 @@ fn Marsh.ring_bell(edit self) {
 }
 
 fn Marsh.run_errand(edit self) {
+  claim @time == old @time and same_from_peddler(old @trolls, @trolls)
+
   errand = villagers.draw_errand(edit @rng)
   for step in errand.steps(crossing => @toll_for_villager(crossing)) {
     if step is :bridge(bridge) {

@@ -77,6 +77,10 @@ pub fn Troll.is_at_war(self) -> Bool { @reason is :free_bridge | :undercut }
 
 // Takes the posted toll, and returns it.
 pub fn Troll.collect(edit self, payer: Payer) -> Toll {
+  claim result == old @toll and @toll == old @toll
+  claim @from_peddler == old @from_peddler + if payer is :peddler { result } else { 0 }
+  claim @from_villagers == old @from_villagers + if payer is :villager { result } else { 0 }
+
   @takings_this_hour += @toll
   match payer {
     :peddler => {
@@ -105,6 +109,8 @@ pub fn Troll.see_peddler(edit self, bank: Island, time: Time) {
 
 // Posts the toll for the next hour.
 pub fn Troll.revise(edit self, signs: Signs) {
+  claim @from_peddler == old @from_peddler and @from_villagers == old @from_villagers
+
   @hours_without_lesson = if @lesson is none { @hours_without_lesson + 1 } else { 0 }
   if @lesson is none and @hours_without_lesson % patience_hours == 0 { @hunch = max(@hunch - 1, 1) }
 
