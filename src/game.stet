@@ -62,9 +62,18 @@ pub fn Game.play(edit self, move: Move) {
   claim if fails { identical(self, old self) }
   claim if (old self).is_over() { fails }
 
+  // No troll learns anything from her trading.
+  claim if move is :buy | :sell(_) { identical(@marsh, old @marsh) }
+
   // A posted toll holds until the hour changes.
   claim if @marsh.time.hour() == (old @marsh).time.hour() {
     same_tolls((old @marsh).trolls, @marsh.trolls)
+  }
+
+  // No troll turns away a peddler who has his toll, and none gives credit.
+  claim if move is :cross(:bridge(bridge)) and not (old self).is_over() {
+    is_here = old @island == bridge.banks.0 or old @island == bridge.banks.1
+    succeeds == (is_here and old @purse >= (old @marsh).troll(bridge).toll)
   }
 
   // A crossing costs what was posted as she set out.
@@ -150,4 +159,15 @@ fn Game.do_odd_job(edit self) {
 fn Game.earn(edit self, coins: Size) {
   @purse += coins
   @earned += coins
+}
+
+// Two peddlers stand on the same island of the same marsh, with any purses, packs and markets. If
+// both can make a move, the marshes that they leave are the same, down to each troll's thoughts.
+pub fn trolls_are_blind_to_purse(take one: Game, take other: Game, move: Move) -> ProofOnly<Bool> {
+  proved require identical(one.marsh, other.marsh) and one.island == other.island
+  claim result
+
+  one.play(move) catch _ { return proof_only(true) }
+  other.play(move) catch _ { return proof_only(true) }
+  proof_only(identical(one.marsh, other.marsh) and one.island == other.island)
 }

@@ -93,21 +93,42 @@ pub fn Marsh.pass(edit self, minutes: Size) {
 // Only the trolls whose bridges touch an island can see who is on it.
 fn Marsh.show_peddler(edit self, island: Island) {
   claim @time == old @time and same_from_peddler(old @trolls, @trolls)
+  claim every bridge: Bridge {
+    island == bridge.banks.0
+      or island == bridge.banks.1
+      or @troll(bridge) == (old self).troll(bridge)
+  }
 
   for bridge in Bridge.all {
     if Crossing.bridge(bridge).touches(island) { @trolls[Int(bridge)].see_peddler(island, @time) }
   }
 }
 
-// Ends the hour. All of the trolls read the signs before any of them repaints his own.
+// Ends the hour.
 fn Marsh.ring_bell(edit self) {
   claim @time.hour() == (old @time).hour() + 1
   claim same_from_peddler(old @trolls, @trolls)
 
   for _ in 0..villagers.errands_per_hour { @run_errand() }
-  signs = Bridge.all.map(bridge => @signs_near(bridge))
-  for at in 0..bridge_count { @trolls[at].revise(signs[at]) }
+  @trolls = @revised_trolls()
   @time = @time.after(@time.minutes_to_bell())
+}
+
+// All of the trolls read the signs before any of them repaints his own.
+fn Marsh.revised_trolls(self) -> [Troll; bridge_count] {
+  claim every bridge: Bridge { result[Int(bridge)] == @revised_troll(bridge) }
+  claim same_from_peddler(@trolls, result)
+  claim result.sum(keeper => keeper.from_villagers) == @paid_by_villagers
+
+  var trolls = @trolls
+  for bridge in Bridge.all { trolls[Int(bridge)] = @revised_troll(bridge) }
+  trolls
+}
+
+fn Marsh.revised_troll(self, bridge: Bridge) -> Troll {
+  var keeper = @troll(bridge)
+  keeper.revise(@signs_near(bridge))
+  keeper
 }
 
 fn Marsh.run_errand(edit self) {
@@ -142,7 +163,35 @@ fn Marsh.signs_near(self, bridge: Bridge) -> Signs {
   }
 
   signs.is_beside_free_bridge =
-    Footbridge.all.any(footbridge => { footbridge.beside == bridge and @is_standing(footbridge) })
+    Footbridge.all.any(footbridge => footbridge.beside == bridge and @is_standing(footbridge))
 
   signs
+}
+
+spec fn share_a_bank(one: Bridge, other: Bridge) -> Bool {
+  one.banks.0 == other.banks.0
+    or one.banks.0 == other.banks.1
+    or one.banks.1 == other.banks.0
+    or one.banks.1 == other.banks.1
+}
+
+// If a troll has the same memories in two marshes, and the signs on his own banks read the same,
+// then he posts the same toll in both, whatever else differs.
+pub proof fn troll_goes_by_what_he_sees(one: Marsh, other: Marsh, bridge: Bridge) {
+  require one.troll(bridge) == other.troll(bridge)
+  require every rival: Bridge {
+    if share_a_bank(bridge, rival) {
+      one.troll(rival).toll == other.troll(rival).toll
+        and one.troll(rival).is_at_war() == other.troll(rival).is_at_war()
+    }
+  }
+
+  require every planks: Footbridge {
+    if planks.beside == bridge { one.is_standing(planks) == other.is_standing(planks) }
+  }
+
+  claim one.revised_trolls()[Int(bridge)] == other.revised_trolls()[Int(bridge)]
+
+  prove one.signs_near(bridge) == other.signs_near(bridge) by { cases bridge }
+  prove one.revised_troll(bridge) == other.revised_troll(bridge)
 }

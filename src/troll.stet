@@ -63,6 +63,7 @@ pub type Troll {
   last_sighting: Sighting? = none,
   // The last thing that she did about his bridge in this hour.
   lesson: Reason? = none,
+  // It starts again from 0 each time that his patience runs out.
   hours_without_lesson: Size = 0,
   takings_this_hour: Size = 0,
   takings_last_hour: Size = 0,
@@ -111,8 +112,18 @@ pub fn Troll.see_peddler(edit self, bank: Island, time: Time) {
 pub fn Troll.revise(edit self, signs: Signs) {
   claim @from_peddler == old @from_peddler and @from_villagers == old @from_villagers
 
-  @hours_without_lesson = if @lesson is none { @hours_without_lesson + 1 } else { 0 }
-  if @lesson is none and @hours_without_lesson % patience_hours == 0 { @hunch = max(@hunch - 1, 1) }
+  // Going round him never backfires.
+  claim if old @lesson is some(:she_slipped_by | :she_went_far_round) {
+    @toll < old @toll or @toll == 1
+  }
+
+  @hours_without_lesson = if @lesson is none {
+    (@hours_without_lesson + 1) % patience_hours
+  } else {
+    0
+  }
+
+  if @lesson is none and @hours_without_lesson == 0 { @hunch = max(@hunch - 1, 1) }
 
   @reason = @lesson else @reading_of_trade(signs)
   @last_toll = @toll
