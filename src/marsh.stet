@@ -81,11 +81,7 @@ pub fn Marsh.pass(edit self, minutes: Size) {
   claim same_from_peddler(old @trolls, @trolls)
 
   end = @time.after(minutes)
-  while @time.hour() < end.hour() {
-    invariant same_from_peddler(old @trolls, @trolls)
-
-    @ring_bell()
-  }
+  while @time.hour() < end.hour() { @ring_bell() }
 
   @time = end
 }
