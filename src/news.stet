@@ -12,7 +12,7 @@ pub fn of_move(move: Move, before: Game, after: Game) -> Text {
   money = coins((after.purse - before.purse).abs())
   load = wheels((after.pack.size - before.pack.size).abs())
   match move {
-    :cross(crossing) => "You {manner(crossing, money)} to {after.island.title}."
+    :cross(crossing) => "You {manner(crossing, money)}."
     :buy => {
       cheese = made_on(after.island) else panic("she bought at a dairy")
       "You buy {load} of {cheese.title} for {money}."
@@ -26,7 +26,7 @@ pub fn of_move(move: Move, before: Game, after: Game) -> Text {
 
 fn manner(crossing: Crossing, toll: Str) -> Text {
   match crossing {
-    :bridge(bridge) => "pay {bridge.troll} {toll}, and cross"
+    :bridge(bridge) => "pay {bridge.troll} {toll}"
     :causeway(_) => "trudge through the reeds"
     :ford(_) => "hitch up your skirts and wade"
     :footbridge(_) => "tiptoe over the planks"
@@ -37,27 +37,42 @@ fn manner(crossing: Crossing, toll: Str) -> Text {
 pub fn of_marsh(before: Game, after: Game) -> Text {
   if after.marsh.time.hour() == before.marsh.time.hour() or after.is_over() { return "" }
   var items = List<Text>()
-  if after.marsh.time.day() > before.marsh.time.day() { items.push("A new day dawns.") }
+  if after.marsh.time.day() > before.marsh.time.day() { items.push("Dawn.") }
   for planks in Footbridge.all {
     if before.marsh.is_standing(planks) and not after.marsh.is_standing(planks) {
-      items.push("The footbridge by {planks.beside.troll} washes out.")
+      items.push("Your planks by {planks.beside.troll} wash out.")
     }
   }
 
-  for bridge in Bridge.all {
-    (was, now) = (before.marsh.troll(bridge), after.marsh.troll(bridge))
-    change = "{now.last_toll}→{now.toll}"
-    if now.is_at_war() and not was.is_at_war() {
-      items.push("{bridge.troll} cuts prices, {change}.")
-    }
+  reactions = [
+    roll_call(
+      "Fooled",
+      after,
+      bridge => after.marsh.troll(bridge).reason is :she_slipped_by | :she_went_far_round,
+    ),
+    roll_call("Greedier", after, bridge => after.marsh.troll(bridge).reason is :she_paid),
+    roll_call("Price war", after, bridge => {
+      after.marsh.troll(bridge).is_at_war() and not before.marsh.troll(bridge).is_at_war()
+    }),
+  ]
 
-    if now.reason is :she_paid { items.push("{bridge.troll} smells money, {change}.") }
-    if now.reason is :she_slipped_by | :she_went_far_round {
-      items.push("{bridge.troll} is fooled, {change}.")
-    }
-  }
+  (items + reactions.filter_map(reaction => reaction)).join(" ")
+}
 
-  items.join(" ")
+// Lists some trolls with the changes in their tolls. It's terse, so that a busy hour fits on
+// screen.
+fn roll_call(title: Str, played: Game, is_listed: fn(Bridge) -> Bool) -> Text? {
+  entries = Bridge.all.filter(bridge => is_listed(bridge)).map(bridge => {
+    keeper = played.marsh.troll(bridge)
+    change = keeper.toll - keeper.last_toll
+    if change == 0 {
+      Text(bridge.troll)
+    } else {
+      "{bridge.troll} {if change > 0 { "+" } else { "" }}{change}"
+    }
+  })
+
+  if entries.is_empty() { none } else { "{title}: {entries.join(", ")}." }
 }
 
 pub fn of_refusal(refusal: Refusal) -> Text {

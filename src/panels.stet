@@ -8,9 +8,6 @@ import ./game { Game, boat_price, footbridge_load, pack_room, repair_minutes, ti
 import ./market { Cheese, made_on }
 import ./troll { Reason }
 
-// No island has more ways out than this.
-pub const way_rows = 5
-
 pub const strong = Style { bold: true }
 pub const muted = Style { dim: true }
 pub const golden = Style { color: :yellow, bold: true }

@@ -85,8 +85,8 @@ fn board(state: App) {
     ui.column(width: :fill, () => panels.prices(state.game))
   })
 
-  ui.column(height: :fixed(panels.way_rows), () => panels.ways_out(state.game))
-  ui.column(height: :fixed(2), () => ui.styled_text([
+  panels.ways_out(state.game)
+  ui.column(height: :fill, () => ui.styled_text([
     Run {
       text: "{state.message} ",
       style: Style { color: if state.is_refusal { :red } else { :green } },

@@ -1,8 +1,11 @@
 // A Session runs the view with no terminal.
 import ./delta { Island }
+import ./game { Game, Move }
 import ./players { canny }
 
 const up = "\x1b[A"
+const down = "\x1b[B"
+const left = "\x1b[D"
 const right = "\x1b[C"
 
 // Returns the text on the screen after these keys are typed.
@@ -84,17 +87,17 @@ test "a large window shows the same board" {
 
 test "each move is told with what it cost or earned" {
   expect screen_after("B").contains("You buy 8 wheels of curd for 24 coins.")
-  expect screen_after(right).contains("You pay Grub 3 coins, and cross to Highmoot.")
+  expect screen_after(right).contains("You pay Grub 3 coins.")
   expect screen_after("bbb{right}C").contains("You sell 3 wheels of curd for 12 coins.")
 }
 
 test "the bell brings news of the trolls, which stays up while she trades" {
-  expect screen_after("b{right}wc").contains("Grub smells money, 3→5.")
-  expect screen_after("wfw").contains("Grub is fooled, 4→2.")
-  expect screen_after("{right}rw").contains("Snag cuts prices, 4→2.")
-  expect screen_after("{right}r" + "w".repeat(9)).contains("A new day dawns.")
+  expect screen_after("b{right}wc").contains("Greedier: Grub +2.")
+  expect screen_after("wfw").contains("Fooled: Grub -2.")
+  expect screen_after("{right}rw").contains("Price war: Snag -2.")
+  expect screen_after("{right}r" + "w".repeat(9)).contains("Dawn.")
   unwrapped = screen_after("{right}r" + "w".repeat(10)).words().list().join(" ")
-  expect unwrapped.contains("The footbridge by Snag washes out.")
+  expect unwrapped.contains("Your planks by Snag wash out.")
 }
 
 test "the help fits on its page, and no move is made behind it" {
@@ -128,4 +131,58 @@ test "a winner sees her boat and her accounts" {
   screen = type_into(edit state, "")
   expect screen.contains("A boat of your own") and screen.contains("-{state.game.spent_on_tolls}")
   expect not screen.contains("…")
+}
+
+fn key_for(played: Game, move: Move) -> Text {
+  match move {
+    :cross(:ford(_)) => "f"
+    :cross(:footbridge(_)) => "p"
+    :cross(road) => {
+      at = Direction.all.find_where(direction => played.island.road(direction) == road)
+      [up, left, right, down][at else panic("the road starts here")]
+    }
+    :buy => "b"
+    :sell(cheese) => "{selling_keys(cheese).0}"
+    :repair(_) => "r"
+    :wait => "w"
+    :odd_job => "o"
+  }
+}
+
+test "a whole game can be won from the keyboard, and nothing is ever cut off" {
+  seed = each(0, 1, 14)
+  var state = App.new(seed)
+  while not state.game.is_over() {
+    screen = type_into(edit state, key_for(state.game, canny.next_move(state.game)))
+    expect not state.is_refusal and not screen.contains("…")
+  }
+
+  expect state.game.ending() == :boat
+}
+
+// Reads the toll beside this arrow in the list of ways out.
+fn toll_on_screen(screen: Str, arrow: Str) -> Int {
+  line = screen.lines().first_where(line => line.starts_with(arrow)) else return 0
+  (_, some(rest)) = line.cut_text("toll ") else return 0
+  rest[..rest.bytes.skip(0, ascii_set("0123456789"))].to_int() else panic("a toll is a number")
+}
+
+test "whatever is typed, she pays the toll on the screen" (seed: Int, choices: [u8; 60]) {
+  arrows = [(up, "↑"), (left, "←"), (right, "→"), (down, "↓")]
+  others = "fprwobBcCsSmM".char_list()
+  var state = App.new(seed), screen = type_into(edit state, "")
+  for choice in choices {
+    if choice % 2 == 0 {
+      screen = type_into(edit state, "{others[Int(choice / 2) % others.size]}")
+      continue
+    }
+
+    (key, arrow) = arrows[choice / 2 % 4]
+    (purse, posted) = (state.game.purse, toll_on_screen(screen, arrow))
+    screen = type_into(edit state, key)
+    expect purse - state.game.purse == if state.is_refusal { 0 } else { posted }
+  }
+
+  taken = state.game.marsh.trolls.sum(keeper => keeper.takings())
+  expect taken == state.game.spent_on_tolls + state.game.marsh.paid_by_villagers
 }

@@ -1,6 +1,5 @@
 // Types into the built program, PROGRAM, on a terminal of its own, and checks what it draws.
-//
-// Keep this to starting, a key or two and quitting. Test whole screens with a ui.Session.
+// It pays one toll, and then waits out the ten days.
 import exec
 import net
 import settings
@@ -33,7 +32,9 @@ fn main() {
   wait_for(terminal, edit screen, "Purse 40")
   terminal.add("\x1b[C".bytes)
   wait_for(terminal, edit screen, "Purse 37")
-  terminal.add("qy".bytes)
+  terminal.add("w".repeat(100).bytes)
+  wait_for(terminal, edit screen, "You are 1463 short of a boat.")
+  terminal.add("q".bytes)
 
   // Read to the end, since it can't end while the terminal's buffer is full.
   while tasks.limit_waits(10s, () => terminal.next()) is not none {}
