@@ -59,6 +59,15 @@ test "growing takings raise his toll, unless a rival is much cheaper" {
   expect keeper.toll == expected
 }
 
+test "trade is slow when he takes nothing, or less than exactly half of the hour before" {
+  (takings_last_hour, takings_this_hour, is_slow) =
+    each((9, 4, true), (5, 2, true), (25, 12, true), (0, 0, true), (8, 4, false), (15, 8, false))
+
+  var keeper = Troll { temper: :mild, toll: 4, takings_last_hour, takings_this_hour }
+  keeper.revise(dear_rivals)
+  expect (keeper.reason, keeper.toll) == if is_slow { (:slow_trade, 3) } else { (:steady, 4) }
+}
+
 test "a toll stays on the sign's two digits" {
   var dearest = asking(99), cheapest = asking(1)
   _ = dearest.collect(:peddler)

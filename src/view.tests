@@ -1,5 +1,5 @@
 // A Session runs the view with no terminal.
-import ./delta { Island }
+import ./delta { Bridge, Island }
 import ./game { Game, Move }
 import ./players { canny }
 
@@ -9,8 +9,8 @@ const left = "\x1b[D"
 const right = "\x1b[C"
 
 // Returns the text on the screen after these keys are typed.
-fn screen_after(keys: Str, size: (Int, Int) = (80, 24)) -> Text {
-  var state = App.new(1)
+fn screen_after(keys: Str, size: (Int, Int) = (80, 24), seed: Int = 1) -> Text {
+  var state = App.new(seed)
   type_into(edit state, keys, size)
 }
 
@@ -73,6 +73,41 @@ test "the prices show where she stands and what her next wheel fetches" {
 
 test "a troll says why his toll moved" {
   expect screen_after("{right}w").contains("toll 5▲  \"She paid, so she'll pay more.\"")
+}
+
+// Types the keys for one hour after another. Returns what a troll took in each, and his last toll.
+fn takings_and_toll(seed: Int, bridge: Bridge, hours: [Str]) -> (List<Int>, Int) {
+  var state = App.new(seed), takings = List<Int>()
+  for keys in hours {
+    _ = type_into(edit state, keys)
+    takings.push(state.game.marsh.troll(bridge).takings() - takings.sum())
+  }
+
+  (takings, state.game.marsh.troll(bridge).toll)
+}
+
+test "a troll who takes 9 and then 4 tries a coin less" {
+  expect takings_and_toll(17, :grub, ["w", "w"]) == ([9, 4], 3)
+  expect screen_after("ww", seed: 17).contains("toll 3▼  \"Bit quiet. Try a coin less.\"")
+  expect takings_and_toll(6, each(Bridge.snag, Bridge.bodkin), ["w", "w"]) == ([9, 4], 3)
+}
+
+test "a troll who takes half as much, or a little more, keeps his toll" {
+  expect takings_and_toll(4, :gammon, ["w", "w", "w"]) == ([6, 8, 4], 4)
+  expect takings_and_toll(22, :gammon, ["w", "w"]) == ([15, 8], 4)
+}
+
+test "a troll with slow trade holds out at the floor that she taught him" {
+  expect takings_and_toll(9, :grub, ["{right}w", "w"]) == ([9, 4], 4)
+  expect screen_after("{right}ww", seed: 9).contains("toll 4   \"She'll be back. I can wait.\"")
+}
+
+test "a troll with slow trade joins the price war that he can see" {
+  (takings, toll) = takings_and_toll(2, :ogden, ["{right}r", "w", "w", "w"])
+  expect takings[2..] == [9, 4] and toll == 3
+  screen = screen_after("{right}rwww", seed: 2)
+  expect screen.contains("12:00")
+    and screen.contains("toll 3!  \"Two can play at cutting prices.\"")
 }
 
 test "a small window asks for more room, and takes no moves that she can't see" {
