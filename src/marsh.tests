@@ -42,6 +42,20 @@ test "left alone, every troll makes a living, and rivalry keeps the tolls modest
   expect world.trolls.sum(keeper => keeper.takings()) == world.paid_by_villagers
 }
 
+test "all game long, a troll's trade is slow just when his takings show that it is" {
+  var world = Marsh.new(each(1..=20)), hour_before = [0; bridge_count]
+  for _ in 0..100 {
+    totals = world.trolls.map(keeper => keeper.takings())
+    world.pass(60)
+    for at, keeper in world.trolls {
+      taken = keeper.takings() - totals[at]
+      is_slow = taken == 0 or F64(taken) < F64(hour_before[at]) / 2.0
+      expect (keeper.reason is :slow_trade | :holding_out) == is_slow
+      hour_before[at] = taken
+    }
+  }
+}
+
 test "a footbridge starts a price war that spreads to the trolls in sight" {
   var peace = Marsh.new(each(0..5))
   for _ in 0..12 {

@@ -81,6 +81,8 @@ pub fn Troll.collect(edit self, payer: Payer) -> Toll {
   claim result == old @toll and @toll == old @toll
   claim @from_peddler == old @from_peddler + if payer is :peddler { result } else { 0 }
   claim @from_villagers == old @from_villagers + if payer is :villager { result } else { 0 }
+  claim @takings_this_hour == old @takings_this_hour + result
+  claim @takings_last_hour == old @takings_last_hour and @hunch == old @hunch
 
   @takings_this_hour += @toll
   match payer {
@@ -98,6 +100,8 @@ pub fn Troll.collect(edit self, payer: Payer) -> Toll {
 // He sees the peddler on one of his banks. If she was just on the other, and hasn't paid since,
 // then she went round him.
 pub fn Troll.see_peddler(edit self, bank: Island, time: Time) {
+  claim self == Troll { ..old self, lesson: @lesson, last_sighting: @last_sighting }
+
   if @last_sighting is some(last) and last.bank != bank {
     minutes = time.minutes - last.time.minutes
     if minutes <= memory_minutes {
@@ -115,6 +119,31 @@ pub fn Troll.revise(edit self, signs: Signs) {
   // Going round him never backfires.
   claim if old @lesson is some(:she_slipped_by | :she_went_far_round) {
     @toll < old @toll or @toll == 1
+  }
+
+  // Unless she or a free bridge gave him more to think about, he goes by his trade. It's slow just
+  // when he took nothing, or when his takings fell by more than what's left of them.
+  claim @takings_last_hour == old @takings_this_hour and @takings_this_hour == 0
+  claim if old @lesson is none and not signs.is_beside_free_bridge {
+    taken = old @takings_this_hour
+    fall = old @takings_last_hour - taken
+    if taken > 0 and fall <= taken {
+      @reason is :brisk_trade | :steady and @toll >= old @toll
+    } else if signs.lowest_cut_price is some(rival) and old @toll - rival >= 3 {
+      @reason is :undercut and @toll == old @toll - 1
+    } else if old @toll > @hunch {
+      @reason is :slow_trade and @toll == old @toll - 1
+    } else {
+      @reason is :holding_out and @toll == old @toll
+    }
+  }
+
+  // Only a price war takes his toll below the floor that she taught him, which wears down by a coin
+  // in every fourth hour.
+  claim if old @lesson is not none { @hunch == @toll }
+  claim if old @lesson is none and not @is_at_war() {
+    wear = if old @hours_without_lesson % 4 == 3 { 1 } else { 0 }
+    @toll >= min(old @toll, @hunch) and @hunch == max(old @hunch - wear, 1)
   }
 
   @hours_without_lesson = if @lesson is none {
