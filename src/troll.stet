@@ -167,7 +167,7 @@ pub fn Troll.revise(edit self, signs: Signs) {
 
 fn Troll.reading_of_trade(self, signs: Signs) -> Reason {
   if signs.is_beside_free_bridge { return :free_bridge }
-  if @takings_this_hour == 0 or @takings_this_hour < @takings_last_hour / 2 {
+  if @takings_this_hour == 0 or 2 * @takings_this_hour < @takings_last_hour {
     if signs.lowest_cut_price is some(rival) and @toll > rival + war_margin { return :undercut }
     return if @toll > @hunch { :slow_trade } else { :holding_out }
   }
