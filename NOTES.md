@@ -1,30 +1,32 @@
 # Notes
 
 ## Open questions about the spec
-- "Every coin paid appears in exactly one troll's takings" is read as every coin paid *in toll*. Coins spent on cheese or timber go to no troll.
-- "Every hour" is read as every hour of daylight. The marsh sleeps at night, so dusk and the next dawn are one change of hour.
+None.
 
 ## Rules that must always hold
 1. A troll sets his toll only from crossings and signs that he has seen. He never knows my purse, my pack or my plans.
 2. The toll on the sign is the toll that I pay, and it holds until the hour changes.
-3. Every coin paid in toll is in exactly one troll's takings.
+3. Every coin paid in toll, by me or by a villager, is in exactly one troll's takings. Coins spent on cheese or timber go to no troll.
 4. My purse changes only by what I earn and spend, and I never owe anything.
 5. A move that's refused costs me nothing, and no move counts once the game is over.
 6. I win by earning the boat's price within ten days. Outwitting the trolls can do that, and paying whatever they ask can't.
+7. Whatever a troll took in the last two hours, he treats his trade as slow just when he took nothing, or less than half of what he took in the hour before. Half is exact, so 4 after 9 is slow, and 4 after 8 isn't.
+8. Slow trade alone never takes a toll below the floor that I have taught him.
 
 ## Other rules
 - A day runs from 8:00 to 18:00. A move that runs past dusk ends the next morning.
+- The trolls revise their tolls every hour of daylight. The marsh sleeps at night, so dusk and the next dawn are one change of hour.
 - A bridge takes 20 minutes, a ford or a footbridge 40, and a causeway 60. Tolls, tides and planks count as they are when she sets out.
 - Low water lasts four hours, starts at 9:00 on the first day, and comes an hour later each day.
 - Tolls open at 3, and stay between 1 and 99. The chart shows her every sign, though a troll reads only those on his own banks.
 - After an hour in which she paid him, a troll adds 1, 2 or 3 by his temper, however often she crossed.
-- If he sees her on one bank and then on the other within three hours, and she hasn't paid him between, he cuts his toll: to two thirds if she took under an hour, and otherwise to half. If she does both in one hour, the later one counts.
-- In other hours, growing takings add a coin unless a rival in sight is 2 or more cheaper. No takings, or less than half of the last hour's, take one off, but not below what she has taught him that she'll pay. That floor drops by a coin for every four hours that she leaves him alone.
+- If he sees her on one bank and then on the other within three hours, and she hasn't paid him between, he cuts his toll: to two thirds if she took under an hour, and otherwise to half, rounded down either way. If she does both in one hour, the later one counts.
+- In other hours, growing takings add a coin unless a rival in sight is 2 or more cheaper. Slow trade (rule 7) takes one off, but not below what she has taught him that she'll pay. That floor drops by a coin for every four hours that she leaves him alone.
 - In those hours, a troll beside a standing footbridge cuts 2 instead, and marks his sign. A troll with slow trade who sees a marked sign 3 or more below his own cuts 1, and marks his too. Both ignore the floor.
 - Villagers travel every hour by the cheapest way in tolls and time, or stay at home if it's too dear. They use footbridges but not fords.
 - A repair costs 15 coins and an hour. The footbridge stands for ten changes of the hour, and bears her with at most two wheels.
 - She starts on Curdle with 40 coins, and her pack holds eight wheels. Trading takes no time, and dairies never run out.
-- Every island buys every cheese, for more the further it is from the dairy. The day's market pays half as much again. Each sale takes a coin off that price until dawn, down to 1.
+- Every island buys every cheese, for more the further it is from the dairy. The day's market pays half as much again, rounded down. Each sale takes a coin off that price until dawn, down to 1.
 - An odd job pays 2 coins in advance, so she's never stranded.
 - She wins the moment that her purse holds 1,500 coins, wherever she is. Unsold cheese counts for nothing.
 - The seed chooses the trolls' tempers, the markets' order and the villagers' errands. The map is always the same.

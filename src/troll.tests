@@ -4,8 +4,8 @@ const dear_rivals = Signs { lowest_toll: 20 }
 fn asking(toll: Toll) -> Troll { Troll { temper: :shrewd, toll, hunch: toll } }
 
 // Returns his next toll, after she takes this long to get from one of his banks to the other.
-fn toll_after_going_round(minutes: Size) -> Toll {
-  var keeper = asking(12)
+fn toll_after_going_round(minutes: Size, toll: Toll = 12) -> Toll {
+  var keeper = asking(toll)
   keeper.see_peddler(:curdle, Time {})
   keeper.see_peddler(:highmoot, Time { minutes })
   keeper.revise(dear_rivals)
@@ -26,6 +26,10 @@ test "a long detour convinces him more than a short one, if he remembers her set
   expect toll_after_going_round(40) == 8
   expect toll_after_going_round(60) == 6 and toll_after_going_round(180) == 6
   expect toll_after_going_round(200) == 12
+}
+
+test "a toll that's cut to two thirds or to half is rounded down" {
+  expect toll_after_going_round(40, toll: 7) == 4 and toll_after_going_round(60, toll: 7) == 3
 }
 
 test "standing on his bank teaches him nothing" {
