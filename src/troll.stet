@@ -141,7 +141,7 @@ pub fn Troll.revise(edit self, signs: Signs) {
   // Only a price war takes his toll below the floor that she taught him, which wears down by a coin
   // in every fourth hour.
   claim if old @lesson is not none { @hunch == @toll }
-  claim if old @lesson is none and not @is_at_war() {
+  claim if old @lesson is none and @reason is not :free_bridge | :undercut {
     wear = if old @hours_without_lesson % 4 == 3 { 1 } else { 0 }
     @toll >= min(old @toll, @hunch) and @hunch == max(old @hunch - wear, 1)
   }
