@@ -50,6 +50,10 @@ pub type Game {
 pub fn Game.new(seed: Int) -> Game { Game { marsh: Marsh.new(seed), market: Market.new(seed) } }
 
 pub fn Game.ending(self) -> Ending? {
+  // These are the rule's own figures, so that a slip in a constant is caught too.
+  claim (result == :boat) == (@purse >= 1500)
+  claim (result == :out_of_time) == (@purse < 1500 and @marsh.time.minutes >= 10 * 10 * 60)
+
   if @purse >= boat_price { return :boat }
   if @marsh.time.is_past_last_day() { :out_of_time } else { none }
 }
@@ -60,7 +64,7 @@ pub fn Game.wheels_of(self, cheese: Cheese) -> Size { @pack.count(wheel => wheel
 
 pub fn Game.play(edit self, move: Move) {
   claim if fails { identical(self, old self) }
-  claim if (old self).is_over() { fails }
+  claim if (old self).ending() is not none { fails }
 
   // No troll learns anything from her trading.
   claim if move is :buy | :sell(_) { identical(@marsh, old @marsh) }
@@ -71,7 +75,7 @@ pub fn Game.play(edit self, move: Move) {
   }
 
   // No troll turns away a peddler who has his toll, and none gives credit.
-  claim if move is :cross(:bridge(bridge)) and not (old self).is_over() {
+  claim if move is :cross(:bridge(bridge)) and (old self).ending() is none {
     is_here = old @island == bridge.banks.0 or old @island == bridge.banks.1
     succeeds == (is_here and old @purse >= (old @marsh).troll(bridge).toll)
   }

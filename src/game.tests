@@ -84,3 +84,22 @@ test "the game is won as soon as her purse holds the boat's price" {
   expect game.ending() == :boat
   expect game.play(:buy) fails :game_over
 }
+
+test "exactly the boat's price wins, and a coin less doesn't" {
+  (purse, ending) = each((1497, none), (1498, some(Ending.boat)))
+  var game = Game { ..Game.new(1), purse, earned: purse - 40 }
+  game.play(:odd_job)
+  expect game.purse == purse + 2 and game.ending() == ending
+}
+
+test "a sale in the last hour can win, but at dusk it's too late" {
+  var game = Game { ..Game.new(1), purse: 1497, earned: 1457, pack: [:curd] }
+  for _ in 0..99 { game.play(:wait) }
+  var late = copy game
+  game.play(:sell(:curd))
+  expect game.purse == 1500 and game.ending() == :boat
+
+  late.play(:wait)
+  expect late.play(:sell(:curd)) fails :game_over
+  expect late.ending() == :out_of_time
+}
