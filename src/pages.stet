@@ -105,12 +105,13 @@ fn takings_row(troll: Str, temper: Str, figures: [Str]) -> Text {
 }
 
 pub fn ending(played: Game, how: Ending, seed: Int) {
-  time = played.marsh.time
+  // An odd job pays in advance, so one that wins the game can run past the last dusk.
+  day = min(played.marsh.time.day() + 1, market_days)
   (title, picture, story) = match how {
     :boat => (
       "A boat of your own",
       boat,
-      "You push off on day {time.day() + 1}, and wave to every troll from underneath.",
+      "You push off on day {day}, and wave to every troll from underneath.",
     )
     :out_of_time => (
       "The last market closes",

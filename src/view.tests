@@ -168,6 +168,16 @@ test "a winner sees her boat and her accounts" {
   expect not screen.contains("…")
 }
 
+test "an odd job in the last hour wins on the tenth day, though it would end at dusk" {
+  var played = Game.new(1)
+  while played.purse < 1469 { played.play(canny.next_move(played)) }
+  while played.purse < 1498 { played.play(:odd_job) }
+  while played.marsh.time.hour() < 99 { played.play(:wait) }
+
+  var state = App { seed: 1, game: played }
+  expect type_into(edit state, "o").contains("You push off on day 10,")
+}
+
 fn key_for(played: Game, move: Move) -> Text {
   match move {
     :cross(:ford(_)) => "f"
