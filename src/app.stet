@@ -31,6 +31,10 @@ pub fn App.toggle(edit self, page: Page) {
 
 // With `repeats`, she makes the move as many times as the rules allow.
 pub fn App.play(edit self, move: Move, repeats: Bool = false) {
+  // A move that she's told is refused has cost her nothing.
+  claim if @is_refusal { identical(@game, old @game) }
+  claim if (old @game).ending() is not none { @is_refusal }
+
   before = copy @game
   @game.play(move) catch refusal { return @refuse(refusal) }
   while repeats {

@@ -66,6 +66,27 @@ pub fn Game.play(edit self, move: Move) {
   claim if fails { identical(self, old self) }
   claim if (old self).ending() is not none { fails }
 
+  // While the game lasts, she's refused just when the move isn't open to her or she can't pay.
+  claim if (old self).ending() is none {
+    succeeds == (is_open(old self, move) and outlay(old self, move) <= old @purse)
+  }
+
+  // Her purse changes by the move's price or pay, and each coin goes under the right heading.
+  claim if succeeds {
+    spent = outlay(old self, move)
+    @purse == old @purse + income(old self, move) - spent
+      and @earned == old @earned + income(old self, move)
+      and @spent_on_cheese == old @spent_on_cheese + (if move is :buy { spent } else { 0 })
+      and @spent_on_timber == old @spent_on_timber + (if move is :repair(_) { spent } else { 0 })
+  }
+
+  // She gets each wheel that she pays for, and gives up each that she's paid for.
+  claim every cheese: Cheese {
+    bought = if succeeds and move is :buy and cheese.dairy == @island { 1 } else { 0 }
+    sold = if succeeds and move == :sell(cheese) { 1 } else { 0 }
+    @wheels_of(cheese) == (old self).wheels_of(cheese) + bought - sold
+  }
+
   // No troll learns anything from her trading.
   claim if move is :buy | :sell(_) { identical(@marsh, old @marsh) }
 
@@ -125,7 +146,7 @@ fn Game.cross(edit self, crossing: Crossing) {
   if @obstacle(crossing) is some(refusal) { fail refusal }
   bank = crossing.far_bank(@island) else panic("an open crossing starts here")
   paid = @marsh.carry_peddler(crossing, @island, bank)
-  @purse -= paid
+  spend(edit @purse, paid)
   @spent_on_tolls += paid
   @island = bank
 }
@@ -134,7 +155,7 @@ fn Game.buy(edit self) {
   cheese = made_on(@island) else fail Refusal.no_dairy
   if @pack.size >= pack_room { fail Refusal.pack_full }
   if @shortfall(cheese.cost) is some(refusal) { fail refusal }
-  @purse -= cheese.cost
+  spend(edit @purse, cheese.cost)
   @spent_on_cheese += cheese.cost
   @pack.push(cheese)
 }
@@ -149,7 +170,7 @@ fn Game.repair(edit self, footbridge: Footbridge) {
   if not Crossing.footbridge(footbridge).touches(@island) { fail Refusal.not_from_here }
   if @marsh.is_standing(footbridge) { fail Refusal.already_standing }
   if @shortfall(timber_price) is some(refusal) { fail refusal }
-  @purse -= timber_price
+  spend(edit @purse, timber_price)
   @spent_on_timber += timber_price
   @marsh.pass(repair_minutes)
   @marsh.open(footbridge)
@@ -160,9 +181,59 @@ fn Game.do_odd_job(edit self) {
   @marsh.pass(60)
 }
 
+// Overdrawing the purse would panic, and the claims on `play` only cover calls that return.
+fn spend(edit purse: Size, coins: Size) {
+  proved require coins <= purse
+
+  purse -= coins
+}
+
 fn Game.earn(edit self, coins: Size) {
   @purse += coins
   @earned += coins
+}
+
+// What a move costs her.
+spec fn outlay(game: Game, move: Move) -> Int {
+  match move {
+    :cross(:bridge(bridge)) => game.marsh.troll(bridge).toll
+    :buy => Cheese.all.sum(cheese => if cheese.dairy == game.island { cheese.cost } else { 0 })
+    :repair(_) => 15
+    :cross(_) | :sell(_) | :wait | :odd_job => 0
+  }
+}
+
+// What a move pays her.
+spec fn income(game: Game, move: Move) -> Int {
+  match move {
+    :sell(cheese) => game.market.price(game.marsh.time.day(), game.island, cheese)
+    :odd_job => 2
+    :cross(_) | :buy | :repair(_) | :wait => 0
+  }
+}
+
+spec fn is_bank(island: Island, banks: (Island, Island)) -> Bool {
+  island == banks.0 or island == banks.1
+}
+
+// Whether she could make this move if money were no object.
+spec fn is_open(game: Game, move: Move) -> Bool {
+  match move {
+    :cross(:bridge(bridge)) => is_bank(game.island, bridge.banks)
+    :cross(:causeway(causeway)) => is_bank(game.island, causeway.banks)
+    :cross(:ford(ford)) =>
+      is_bank(game.island, ford.beside.banks) and game.marsh.time.is_low_water()
+    :cross(:footbridge(planks)) => {
+      is_bank(game.island, planks.beside.banks)
+        and game.marsh.is_standing(planks)
+        and game.pack.size <= 2
+    }
+    :buy => game.pack.size < 8 and any cheese: Cheese { cheese.dairy == game.island }
+    :sell(cheese) => game.pack.has(cheese)
+    :repair(planks) =>
+      is_bank(game.island, planks.beside.banks) and not game.marsh.is_standing(planks)
+    :wait | :odd_job => true
+  }
 }
 
 // Two peddlers stand on the same island of the same marsh, with any purses, packs and markets. If

@@ -37,6 +37,23 @@ test "a troll gives no credit, but odd jobs earn his toll" {
   game.play(:cross(:bridge(:grub)))
 }
 
+test "her last coin buys cheese or timber, and a coin less buys nothing" {
+  (island, move, price) = each(
+    (Island.curdle, Move.buy, 3),
+    (Island.smokeholm, Move.buy, 6),
+    (Island.mouldwarp, Move.buy, 9),
+    (Island.highmoot, Move.repair(:north), 15),
+  )
+
+  var enough = Game { ..Game.new(1), island, purse: price, spent_on_cheese: 40 - price }
+  enough.play(move)
+  expect enough.purse == 0
+
+  var short = Game { ..Game.new(1), island, purse: price - 1, spent_on_cheese: 41 - price }
+  expect short.play(move) fails :too_dear(price)
+  expect short.purse == price - 1 and short.pack.is_empty() and short.marsh.time.minutes == 0
+}
+
 test "a footbridge is free once it's repaired, until it washes out a day later" {
   var game = Game.new(1)
   expect game.play(:repair(:north)) fails :not_from_here

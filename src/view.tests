@@ -154,6 +154,14 @@ test "q asks before it ends a game that's under way" {
   expect session.has_quit() == quits
 }
 
+test "no move is made behind the takings, the question about quitting or the ending" {
+  var state = App.new(1)
+  _ = type_into(edit state, each("bt", "bwq", "b" + "w".repeat(100)))
+  before = copy state.game
+  _ = type_into(edit state, each(right, down, "f", "b", "B", "c", "C", "w", "o"))
+  expect state.game.purse == before.purse and state.game.marsh.time == before.marsh.time
+}
+
 test "ten idle days end without a boat, and the marsh can be played again" {
   idle = "w".repeat(100)
   expect screen_after(idle).contains("You are 1460 short of a boat.")
