@@ -28,3 +28,9 @@ test "every footbridge runs the way that it's drawn" {
     expect crossing is not :footbridge(_) or runs_across(crossing)
   }
 }
+
+test "a sign shows the troll's toll, whatever else he has in mind" (keeper: Troll) {
+  var frame = Frame.new((columns, rows))
+  draw_sign(edit frame, ink, each(Bridge.all), keeper)
+  expect frame.text().lines().any(line => line.trim() == "{trend(keeper)}{keeper.toll}")
+}

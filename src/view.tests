@@ -1,7 +1,7 @@
 // A Session runs the view with no terminal.
 import ./delta { Bridge, Island }
 import ./game { Game, Move }
-import ./players { canny }
+import ./players { canny, heedless }
 
 const up = "\x1b[A"
 const down = "\x1b[B"
@@ -213,6 +213,24 @@ test "a whole game can be won from the keyboard, and nothing is ever cut off" {
   expect state.game.ending() == :boat
 }
 
+// Reads a troll's sign off the chart, where it's just under his name, as in "▲12".
+fn sign_on_chart(screen: Str, bridge: Bridge) -> Text {
+  lines = screen.lines()
+  row = lines.find_where(line => line.contains(bridge.troll)) else panic("he's on the chart")
+  column = lines[row].cut_text(bridge.troll).0.char_count()
+  var sign = ""
+  for mark in lines[row + 1].char_list()[max(column - 3, 0)..column + 5] {
+    if mark is '0'..='9' | '▲' | '▼' | '!' { sign.push_char(mark) }
+  }
+
+  sign
+}
+
+fn toll_on_chart(screen: Str, bridge: Bridge) -> Int {
+  digits = sign_on_chart(screen, bridge).trim_prefix("▲").trim_prefix("▼").trim_prefix("!")
+  digits.to_int() else panic("a toll is a number")
+}
+
 // Reads the toll beside this arrow in the list of ways out.
 fn toll_on_screen(screen: Str, arrow: Str) -> Int {
   line = screen.lines().first_where(line => line.starts_with(arrow)) else return 0
@@ -232,10 +250,78 @@ test "whatever is typed, she pays the toll on the screen" (seed: Int, choices: [
 
     (key, arrow) = arrows[choice / 2 % 4]
     (purse, posted) = (state.game.purse, toll_on_screen(screen, arrow))
+    if state.game.island.road(Direction.all[choice / 2 % 4]) is some(:bridge(bridge)) {
+      expect toll_on_chart(screen, bridge) == posted
+    }
+
     screen = type_into(edit state, key)
     expect purse - state.game.purse == if state.is_refusal { 0 } else { posted }
   }
 
   taken = state.game.marsh.trolls.sum(keeper => keeper.takings())
   expect taken == state.game.spent_on_tolls + state.game.marsh.paid_by_villagers
+}
+
+test "all game long, the chart shows every toll, and she pays what it shows" {
+  player = each(canny, heedless)
+  var state = App.new(3), screen = type_into(edit state, ""), dearest = 0
+  while not state.game.is_over() {
+    for bridge in Bridge.all {
+      expect toll_on_chart(screen, bridge) == state.game.marsh.troll(bridge).toll
+    }
+
+    (move, purse) = (player.next_move(state.game), state.game.purse)
+    expect screen.contains("Purse {purse} ")
+    next_screen = type_into(edit state, key_for(state.game, move))
+    if move is :cross(:bridge(bridge)) {
+      posted = toll_on_chart(screen, bridge)
+      expect purse - state.game.purse == posted
+      expect state.message.starts_with("You pay {bridge.troll} {posted} coin")
+      dearest = max(dearest, posted)
+    }
+
+    screen = next_screen
+  }
+
+  // Only the heedless player ever pays a toll of two digits.
+  if player == heedless { expect dearest >= 10 }
+}
+
+test "a sign shows which way its toll went at the last bell" {
+  var state = App.new(1), screen = type_into(edit state, "")
+  for _ in 0..20 {
+    next_screen = type_into(edit state, "w")
+    for bridge in Bridge.all {
+      (was, now) = (toll_on_chart(screen, bridge), toll_on_chart(next_screen, bridge))
+      mark = if now > was { "▲" } else if now < was { "▼" } else { "" }
+      expect sign_on_chart(next_screen, bridge) == "{mark}{now}"
+    }
+
+    screen = next_screen
+  }
+}
+
+// Returns each line of a page, with no border and single spaces.
+fn page_lines(screen: Str) -> List<Text> {
+  screen.lines().map(line => line.words().filter(word => word != "│").join(" "))
+}
+
+test "after a whole game, the takings and the accounts show where every coin went" {
+  played = canny.play(1)
+  var state = App { seed: 1, game: played }
+  accounts = page_lines(type_into(edit state, ""))
+  expect accounts.has("You set out with 40")
+  expect accounts.has("Sales and odd jobs {played.earned}")
+  expect accounts.has("Cheese -{played.spent_on_cheese}")
+  expect accounts.has("Tolls -{played.spent_on_tolls}")
+  expect accounts.has("Timber -{played.spent_on_timber}")
+  expect accounts.has("Purse {played.purse}")
+
+  takings = page_lines(type_into(edit state, "t"))
+  expect takings.has("Paid {played.spent_on_tolls} {played.marsh.paid_by_villagers}")
+  for bridge in Bridge.all {
+    keeper = played.marsh.troll(bridge)
+    figures = "{keeper.toll} {keeper.from_peddler} {keeper.from_villagers}"
+    expect takings.has("{bridge.troll} {keeper.temper.name} {figures}")
+  }
 }
