@@ -1,0 +1,264 @@
+// A plain version of the whole game, written from NOTES.md, and tests that the real one agrees with
+// it after every move. It keeps a diary of all that has happened, and works out the rest from that.
+// It shares only the map, the seed's draws, the villagers' choice of route and the cheese prices.
+import random { Rng }
+import ./delta { Bridge, Crossing, Footbridge, Island, crossings }
+import ./game { Game, Move }
+import ./market { Cheese, Market }
+import ./players { canny, heedless }
+import ./troll { Reason, Temper }
+import ./villagers
+
+data Payment { hour: Int, coins: Int, is_hers: Bool }
+data Glimpse { minute: Int, island: Island }
+data Lesson { hour: Int, reason: Reason }
+
+data PlainTroll {
+  temper: Temper,
+  toll: Size = 3,
+  floor: Int = 1,
+  reason: Reason = :opening,
+  payments: List<Payment> = [],
+  // Where he has seen her since she last paid him.
+  glimpses: List<Glimpse> = [],
+  lessons: List<Lesson> = [],
+}
+
+data PlainGame {
+  rng: Rng,
+  market: Market,
+  trolls: List<PlainTroll>,
+  minute: Int = 0,
+  island: Island = :curdle,
+  purse: Int = 40,
+  pack: List<Cheese> = [],
+  // The hour in which each footbridge's last repair was finished.
+  repaired: Map<Footbridge, Int> = Map(),
+}
+
+fn PlainGame.new(seed: Int) -> PlainGame {
+  var rng = random.new(seed), tempers = List.filled_by(9, at => Temper.all[at % 3])
+  rng.shuffle(edit tempers)
+  PlainGame { rng, market: Market.new(seed), trolls: tempers.map(temper => PlainTroll { temper }) }
+}
+
+fn is_bank(island: Island, crossing: Crossing) -> Bool {
+  island == crossing.banks().0 or island == crossing.banks().1
+}
+
+fn PlainTroll.taken_in(self, hour: Int) -> Int {
+  @payments.filter(payment => payment.hour == hour).sum(payment => payment.coins)
+}
+
+fn PlainTroll.taken_from(self, is_hers: Bool) -> Int {
+  @payments.filter(payment => payment.is_hers == is_hers).sum(payment => payment.coins)
+}
+
+fn PlainTroll.has_marked_sign(self) -> Bool { @reason is :free_bridge | :undercut }
+
+fn PlainTroll.revise(edit self, hour: Int, rivals: [PlainTroll], is_beside_planks: Bool) {
+  latest = @lessons.last()
+  if latest is some(lesson) and lesson.hour == hour {
+    @reason = lesson.reason
+    wanted = match lesson.reason {
+      :she_paid => @toll + 1 + Int(@temper)
+      :she_slipped_by => 2 * @toll / 3
+      else => @toll / 2
+    }
+
+    @toll = wanted.clamp(1, 99)
+    @floor = @toll
+    return
+  }
+
+  if (hour - (latest?.hour else -1)) % 4 == 0 { @floor = max(@floor - 1, 1) }
+  (taken, before) = (@taken_in(hour), @taken_in(hour - 1))
+  is_slow = taken == 0 or F64(taken) < F64(before) / 2.0
+  sees_war = rivals.any(rival => rival.has_marked_sign() and rival.toll <= @toll - 3)
+  is_undersold = rivals.any(rival => rival.toll <= @toll - 2)
+  (reason, change) = if is_beside_planks {
+    (Reason.free_bridge, -2)
+  } else if is_slow and sees_war {
+    (Reason.undercut, -1)
+  } else if is_slow {
+    if @toll > @floor { (Reason.slow_trade, -1) } else { (Reason.holding_out, 0) }
+  } else if taken > before and not is_undersold {
+    (Reason.brisk_trade, 1)
+  } else {
+    (Reason.steady, 0)
+  }
+
+  @reason = reason
+  @toll = (@toll + change).clamp(1, 99)
+  if @has_marked_sign() { @floor = min(@floor, @toll) }
+}
+
+fn PlainGame.hour(self) -> Int { @minute / 60 }
+
+fn PlainGame.is_standing(self, planks: Footbridge) -> Bool {
+  @repaired.get(planks) is some(hour) and @hour() < hour + 10
+}
+
+fn PlainGame.is_over(self) -> Bool { @purse >= 1500 or @hour() >= 100 }
+
+fn PlainGame.pay(edit self, bridge: Bridge, is_hers: Bool) {
+  hour = @hour()
+  edit keeper = @trolls[Int(bridge)]
+  keeper.payments.push(Payment { hour, coins: keeper.toll, is_hers })
+  if is_hers {
+    keeper.glimpses.clear()
+    keeper.lessons.push(Lesson { hour, reason: :she_paid })
+  }
+}
+
+// The trolls on this island's banks see her here and now.
+fn PlainGame.be_seen(edit self) {
+  (hour, glimpse) = (@hour(), Glimpse { minute: @minute, island: @island })
+  for bridge in Bridge.all {
+    if not is_bank(glimpse.island, :bridge(bridge)) { continue }
+    edit keeper = @trolls[Int(bridge)]
+    if keeper.glimpses.last() is some(last) and last.island != glimpse.island {
+      gap = glimpse.minute - last.minute
+      if gap < 60 {
+        keeper.lessons.push(Lesson { hour, reason: :she_slipped_by })
+      }
+
+      if 60 <= gap <= 180 {
+        keeper.lessons.push(Lesson { hour, reason: :she_went_far_round })
+      }
+    }
+
+    keeper.glimpses.push(glimpse)
+  }
+}
+
+fn PlainGame.end_hour(edit self) {
+  for _ in 0..14 {
+    errand = villagers.draw_errand(edit @rng)
+    steps = errand.steps(crossing => match crossing {
+      :bridge(bridge) => @trolls[Int(bridge)].toll
+      :causeway(_) => 0
+      :footbridge(planks) => if @is_standing(planks) { 0 } else { none }
+      :ford(_) => none
+    })
+
+    for step in steps {
+      if step is :bridge(bridge) { @pay(bridge, is_hers: false) }
+    }
+  }
+
+  (hour, before) = (@hour(), copy @trolls)
+  for bridge in Bridge.all {
+    in_sight = Bridge.all.filter(rival => {
+      rival != bridge
+        and (is_bank(bridge.banks.0, :bridge(rival)) or is_bank(bridge.banks.1, :bridge(rival)))
+    })
+
+    has_planks = Footbridge.all.any(planks => planks.beside == bridge and @is_standing(planks))
+    @trolls[Int(bridge)].revise(hour, in_sight.map(rival => before[Int(rival)]), has_planks)
+  }
+}
+
+fn PlainGame.tick(edit self, minutes: Int) {
+  for _ in 0..minutes {
+    if @minute % 60 == 59 { @end_hour() }
+    @minute += 1
+  }
+}
+
+fn PlainGame.cross(edit self, crossing: Crossing) -> Bool {
+  (is_open, minutes, toll) = match crossing {
+    :bridge(bridge) => (true, 20, Int(@trolls[Int(bridge)].toll))
+    :ford(_) => (@hour() >= 1 and (@hour() - 1) % 11 < 4, 40, 0)
+    :footbridge(planks) => (@is_standing(planks) and @pack.size <= 2, 40, 0)
+    :causeway(_) => (true, 60, 0)
+  }
+
+  if not is_bank(@island, crossing) or not is_open or toll > @purse { return false }
+  @be_seen()
+  @purse -= toll
+  if crossing is :bridge(bridge) { @pay(bridge, is_hers: true) }
+  @tick(minutes)
+  @island = if @island == crossing.banks().0 { crossing.banks().1 } else { crossing.banks().0 }
+  @be_seen()
+  true
+}
+
+// Returns false if the move is refused.
+fn PlainGame.play(edit self, move: Move) -> Bool {
+  if @is_over() { return false }
+  match move {
+    :cross(crossing) => return @cross(crossing)
+    :buy => {
+      cheese = Cheese.all.first_where(kind => kind.dairy == @island) else return false
+      if @pack.size == 8 or @purse < cheese.cost { return false }
+      @purse -= cheese.cost
+      @pack.push(cheese)
+    }
+    :sell(cheese) => {
+      _ = @pack.remove(@pack.find(cheese) else return false)
+      @purse += @market.sell(@hour() / 10, @island, cheese)
+    }
+    :repair(planks) => {
+      is_here = is_bank(@island, :footbridge(planks))
+      if not is_here or @is_standing(planks) or @purse < 15 { return false }
+      @purse -= 15
+      @tick(60)
+      @repaired[planks] = @hour()
+    }
+    :wait => @tick(60 - @minute % 60)
+    :odd_job => {
+      @purse += 2
+      @tick(60)
+    }
+  }
+
+  true
+}
+
+fn play_both(edit real: Game, edit plain: PlainGame, move: Move) {
+  var is_made = true
+  real.play(move) catch _ { is_made = false }
+  expect is_made == plain.play(move)
+  expect (real.marsh.time.minutes, real.island) == (plain.minute, plain.island)
+  expect real.purse == plain.purse and real.pack == plain.pack
+  expect real.is_over() == plain.is_over()
+  for bridge in Bridge.all {
+    (keeper, model) = (real.marsh.troll(bridge), plain.trolls[Int(bridge)])
+    expect (bridge, keeper.reason, keeper.toll) == (bridge, model.reason, model.toll)
+    expect keeper.hunch == model.floor
+    expect keeper.from_peddler == model.taken_from(is_hers: true)
+    expect keeper.from_villagers == model.taken_from(is_hers: false)
+  }
+}
+
+// One of the moves that start on her island, or now and then any move at all.
+fn random_move(edit rng: Rng, island: Island) -> Move {
+  is_anywhere = rng.chance(0.1)
+  ways = crossings.filter(crossing => is_anywhere or is_bank(island, crossing))
+  match rng.below(10) {
+    0 => :buy
+    1 => :sell(Cheese.all[rng.below(3)])
+    2 => :repair(Footbridge.all[rng.below(3)])
+    3 => :wait
+    4 => :odd_job
+    else => :cross(ways[rng.below(ways.size)])
+  }
+}
+
+test "a peddler who wanders for ten days plays the plain game" (seed: Int) {
+  var real = Game.new(seed), plain = PlainGame.new(seed), rng = random.stream(seed, 2)
+  while not real.is_over() {
+    play_both(edit real, edit plain, random_move(edit rng, real.island))
+  }
+
+  for _ in 0..10 {
+    play_both(edit real, edit plain, random_move(edit rng, real.island))
+  }
+}
+
+test "so does one who trades in earnest" {
+  (player, seed) = (each(canny, heedless), each(0..3))
+  var real = Game.new(seed), plain = PlainGame.new(seed)
+  while not real.is_over() { play_both(edit real, edit plain, player.next_move(real)) }
+}
