@@ -1,7 +1,7 @@
 // One game: the peddler, and what she may do. This knows nothing about the screen.
 import ./delta { Bridge, Crossing, Footbridge, Island }
 import ./market { Cheese, Market, made_on }
-import ./marsh { Marsh, same_tolls }
+import ./marsh { Marsh, is_paid_for, same_tolls }
 
 pub const starting_purse = 40
 pub const boat_price = 1500
@@ -111,6 +111,16 @@ pub fn Game.play(edit self, move: Move) {
   claim every bridge: Bridge {
     paid = if move == :cross(:bridge(bridge)) { old @purse - @purse } else { 0 }
     @marsh.troll(bridge).from_peddler == (old @marsh).troll(bridge).from_peddler + paid
+  }
+
+  // The villagers pay as the hour ends, each to the troll whose bridge he crossed.
+  claim if @marsh.time.hour() == (old @marsh).time.hour() {
+    is_paid_for([], (old @marsh).trolls, @marsh.trolls)
+  }
+
+  claim if @marsh.time.hour() != (old @marsh).time.hour()
+      and (old @marsh).traffic() returns traffic {
+    is_paid_for(traffic.steps, (old @marsh).trolls, @marsh.trolls)
   }
 
   if @is_over() { fail Refusal.game_over }

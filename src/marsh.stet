@@ -1,10 +1,11 @@
 // The world that the peddler moves through: the time, the trolls and the villagers. It holds
 // nothing of hers, so no toll can depend on her purse or her pack.
+import arrays
 import random { Rng }
 import ./clock { Time }
 import ./delta { Bridge, Crossing, Footbridge, Island }
 import ./troll { Signs, Temper, Troll, max_toll }
-import ./villagers
+import ./villagers { Roads, Traffic }
 
 const bridge_count = Bridge.all.size
 const footbridge_count = Footbridge.all.size
@@ -32,6 +33,20 @@ pub spec fn same_tolls(before: [Troll; bridge_count], after: [Troll; bridge_coun
 
 spec fn same_from_peddler(before: [Troll; bridge_count], after: [Troll; bridge_count]) -> Bool {
   every at in 0..bridge_count { after[at].from_peddler == before[at].from_peddler }
+}
+
+// Each troll has had his posted toll for each of these villagers' steps that's over his own bridge,
+// and nothing else from any villager.
+pub spec fn is_paid_for(
+  steps: [Crossing],
+  before: [Troll; bridge_count],
+  after: [Troll; bridge_count],
+) -> Bool {
+  every bridge: Bridge {
+    trips = steps.count(step => step == :bridge(bridge))
+    after[Int(bridge)].from_villagers
+      == before[Int(bridge)].from_villagers + trips * before[Int(bridge)].toll
+  }
 }
 
 // The seed deals out the tempers, three of each, and then the villagers' errands.
@@ -68,9 +83,15 @@ pub fn Marsh.carry_peddler(edit self, crossing: Crossing, from: Island, to: Isla
     @troll(bridge).from_peddler == (old self).troll(bridge).from_peddler + share
   }
 
+  claim if @time.hour() == (old @time).hour() { is_paid_for([], old @trolls, @trolls) }
+  claim if @time.hour() != (old @time).hour() and (old self).traffic() returns traffic {
+    is_paid_for(traffic.steps, old @trolls, @trolls)
+  }
+
   @show_peddler(from)
   var paid: Size = 0
   if crossing is :bridge(bridge) { paid = @trolls[Int(bridge)].collect(:peddler) }
+  prove @roads() == (old self).roads()
   @pass(crossing.minutes())
   @show_peddler(to)
   paid
@@ -79,16 +100,28 @@ pub fn Marsh.carry_peddler(edit self, crossing: Crossing, from: Island, to: Isla
 pub fn Marsh.pass(edit self, minutes: Size) {
   claim @time.minutes == old @time.minutes + minutes
   claim same_from_peddler(old @trolls, @trolls)
+  claim if @time.hour() == (old @time).hour() { identical(self, Marsh { ..old self, time: @time }) }
+  claim if @time.hour() == (old @time).hour() + 1 {
+    is_paid_for((old self).traffic().steps, old @trolls, @trolls)
+  }
 
   end = @time.after(minutes)
-  while @time.hour() < end.hour() { @ring_bell() }
+  while @time.hour() < end.hour() {
+    invariant if @time.hour() == (old @time).hour() { identical(self, old self) }
+    invariant if @time.hour() == (old @time).hour() + 1 {
+      is_paid_for((old self).traffic().steps, old @trolls, @trolls)
+    }
+
+    @ring_bell()
+  }
 
   @time = end
 }
 
 // Only the trolls whose bridges touch an island can see who is on it.
 fn Marsh.show_peddler(edit self, island: Island) {
-  claim @time == old @time and same_from_peddler(old @trolls, @trolls)
+  claim identical(self, Marsh { ..old self, trolls: @trolls })
+  claim same_from_peddler(old @trolls, @trolls) and is_paid_for([], old @trolls, @trolls)
   claim every bridge: Bridge {
     island == bridge.banks.0
       or island == bridge.banks.1
@@ -104,8 +137,9 @@ fn Marsh.show_peddler(edit self, island: Island) {
 fn Marsh.ring_bell(edit self) {
   claim @time.hour() == (old @time).hour() + 1
   claim same_from_peddler(old @trolls, @trolls)
+  claim is_paid_for((old self).traffic().steps, old @trolls, @trolls)
 
-  for _ in 0..villagers.errands_per_hour { @run_errand() }
+  @run_errands()
   @trolls = @revised_trolls()
   @time = @time.after(@time.minutes_to_bell())
 }
@@ -127,23 +161,27 @@ fn Marsh.revised_troll(self, bridge: Bridge) -> Troll {
   keeper
 }
 
-fn Marsh.run_errand(edit self) {
-  claim @time == old @time and same_from_peddler(old @trolls, @trolls)
+// Where the villagers go in this hour. They pay when it ends.
+pub fn Marsh.traffic(self) -> Traffic { villagers.hour_of_errands(@rng, @roads()) }
 
-  errand = villagers.draw_errand(edit @rng)
-  for step in errand.steps(crossing => @toll_for_villager(crossing)) {
-    if step is :bridge(bridge) {
-      @paid_by_villagers += @trolls[Int(bridge)].collect(:villager)
-    }
+fn Marsh.roads(self) -> Roads {
+  Roads {
+    tolls: arrays.map(@trolls, keeper => Size(keeper.toll)),
+    is_standing: arrays.map(@washed_out_at, hour => hour > @time.hour()),
   }
 }
 
-// Villagers won't get their feet wet.
-fn Marsh.toll_for_villager(self, crossing: Crossing) -> Size? {
-  match crossing {
-    :bridge(_) | :causeway(_) => @toll(crossing)
-    :footbridge(footbridge) => if @is_standing(footbridge) { 0 } else { none }
-    :ford(_) => none
+fn Marsh.run_errands(edit self) {
+  claim @time == old @time and same_from_peddler(old @trolls, @trolls)
+  claim is_paid_for((old self).traffic().steps, old @trolls, @trolls)
+
+  traffic = @traffic()
+  @rng = traffic.rng
+  for done, step in traffic.steps {
+    invariant is_paid_for(traffic.steps[..done], old @trolls, @trolls)
+
+    @paid_by_villagers += @toll(step)
+    if step is :bridge(bridge) { _ = @trolls[Int(bridge)].collect(:villager) }
   }
 }
 

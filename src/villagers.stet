@@ -1,9 +1,9 @@
 // The other travelers. They shop around for the cheapest way, which is what makes the trolls
 // rivals.
 import random { Rng }
-import ./delta { Crossing, Island, crossings }
+import ./delta { Bridge, Crossing, Footbridge, Island, crossings }
 
-pub const errands_per_hour = 14
+const errands_per_hour = 14
 
 // A villager would pay a coin to save this long.
 const minutes_per_coin = 10
@@ -11,6 +11,31 @@ const minutes_per_coin = 10
 // `worth` is the most that the trip may cost, in tolls and time together.
 pub data Errand { from: Island, to: Island, worth: Int }
 pub data Route { steps: List<Crossing> = [], cost: Int = 0 }
+
+// All that the villagers know of the marsh.
+pub data Roads { tolls: [Size; Bridge.all.size], is_standing: [Bool; Footbridge.all.size] }
+
+// Every crossing that the villagers take in one hour, and the generator for the hour after.
+pub data Traffic { steps: List<Crossing>, rng: Rng }
+
+// Villagers won't get their feet wet.
+fn Roads.toll(self, crossing: Crossing) -> Size? {
+  match crossing {
+    :bridge(bridge) => @tolls[Int(bridge)]
+    :causeway(_) => 0
+    :footbridge(footbridge) => if @is_standing[Int(footbridge)] { 0 } else { none }
+    :ford(_) => none
+  }
+}
+
+pub fn hour_of_errands(take rng: Rng, roads: Roads) -> Traffic {
+  var steps = List<Crossing>()
+  for _ in 0..errands_per_hour {
+    steps.append(draw_errand(edit rng).steps(crossing => roads.toll(crossing)))
+  }
+
+  Traffic { steps, rng }
+}
 
 pub fn draw_errand(edit rng: Rng) -> Errand {
   from = Island.all[rng.below(Island.all.size)]
