@@ -1,7 +1,7 @@
 // One game: the peddler, and what she may do. This knows nothing about the screen.
 import ./delta { Bridge, Crossing, Footbridge, Island }
 import ./market { Cheese, Market, made_on }
-import ./marsh { Marsh, is_paid_for, same_tolls }
+import ./marsh { Marsh, has_seen_her_go, has_seen_nothing, is_bank, is_paid_for, same_tolls }
 
 pub const starting_purse = 40
 pub const boat_price = 1500
@@ -46,6 +46,7 @@ pub type Game {
   claim @purse == starting_purse + @earned - @spent_on_cheese - @spent_on_tolls - @spent_on_timber
   claim @marsh.trolls.sum(keeper => keeper.from_peddler) == @spent_on_tolls
   claim @pack.size <= pack_room
+  claim @marsh.has_her_on(@island)
 
 pub fn Game.new(seed: Int) -> Game { Game { marsh: Marsh.new(seed), market: Market.new(seed) } }
 
@@ -85,6 +86,23 @@ pub fn Game.play(edit self, move: Move) {
     bought = if succeeds and move is :buy and cheese.dairy == @island { 1 } else { 0 }
     sold = if succeeds and move == :sell(cheese) { 1 } else { 0 }
     @wheels_of(cheese) == (old self).wheels_of(cheese) + bought - sold
+  }
+
+  // A crossing takes her to its far bank, and each move takes the time that it should.
+  claim if succeeds {
+    @marsh.time.minutes == (old @marsh).time.minutes + duration(old self, move)
+      and if move is :cross(crossing) {
+        crossing.banks() == (old @island, @island) or crossing.banks() == (@island, old @island)
+      } else {
+        @island == old @island
+      }
+  }
+
+  // A troll sees her just where and when she stands on one of his banks.
+  claim if succeeds and move is :cross(_) {
+    has_seen_her_go(old @marsh, @marsh, old @island, @island)
+  } else {
+    has_seen_nothing(old @marsh, @marsh)
   }
 
   // No troll learns anything from her trading.
@@ -222,8 +240,14 @@ spec fn income(game: Game, move: Move) -> Int {
   }
 }
 
-spec fn is_bank(island: Island, banks: (Island, Island)) -> Bool {
-  island == banks.0 or island == banks.1
+spec fn duration(game: Game, move: Move) -> Int {
+  match move {
+    :buy | :sell(_) => 0
+    :cross(:bridge(_)) => 20
+    :cross(:ford(_) | :footbridge(_)) => 40
+    :cross(:causeway(_)) | :repair(_) | :odd_job => 60
+    :wait => 60 - game.marsh.time.minutes % 60
+  }
 }
 
 // Whether she could make this move if money were no object.

@@ -4,7 +4,7 @@ import arrays
 import random { Rng }
 import ./clock { Time }
 import ./delta { Bridge, Crossing, Footbridge, Island }
-import ./troll { Signs, Temper, Troll, max_toll }
+import ./troll { Sighting, Signs, Temper, Troll, has_seen, max_toll }
 import ./villagers { Roads, Traffic }
 
 const bridge_count = Bridge.all.size
@@ -49,6 +49,55 @@ pub spec fn is_paid_for(
   }
 }
 
+pub spec fn is_bank(island: Island, banks: (Island, Island)) -> Bool {
+  island == banks.0 or island == banks.1
+}
+
+// What this bridge's troll sees of a peddler who stands on an island at some time.
+pub spec fn sighting(bridge: Bridge, island: Island, time: Time) -> Sighting? {
+  if is_bank(island, bridge.banks) { Sighting { bank: island, time } } else { none }
+}
+
+// No troll believes that she's on his far bank while she stands on this one.
+pub spec fn Marsh.has_her_on(self, island: Island) -> Bool {
+  every bridge: Bridge {
+    if is_bank(island, bridge.banks) { @troll(bridge).knows_she_is_on(island) }
+  }
+}
+
+// No troll has seen anything of her.
+pub spec fn has_seen_nothing(before: Marsh, after: Marsh) -> Bool {
+  every bridge: Bridge {
+    has_seen(
+      before.troll(bridge),
+      after.troll(bridge),
+      none,
+      none,
+      after.time.hour() != before.time.hour(),
+    )
+  }
+}
+
+// The trolls at one end saw her as she set out, those at the other as she arrived, and the rest saw
+// nothing.
+pub spec fn has_seen_her_go(before: Marsh, after: Marsh, from: Island, to: Island) -> Bool {
+  every bridge: Bridge {
+    has_seen(
+      before.troll(bridge),
+      after.troll(bridge),
+      sighting(bridge, from, before.time),
+      sighting(bridge, to, after.time),
+      after.time.hour() != before.time.hour(),
+    )
+  }
+}
+
+spec fn same_sightings(before: [Troll; bridge_count], after: [Troll; bridge_count]) -> Bool {
+  every at in 0..bridge_count {
+    after[at].last_sighting == before[at].last_sighting and after[at].lesson == before[at].lesson
+  }
+}
+
 // The seed deals out the tempers, three of each, and then the villagers' errands.
 pub fn Marsh.new(seed: Int) -> Marsh {
   var rng = random.new(seed), trolls = [Troll.new(:mild); bridge_count]
@@ -88,6 +137,8 @@ pub fn Marsh.carry_peddler(edit self, crossing: Crossing, from: Island, to: Isla
     is_paid_for(traffic.steps, old @trolls, @trolls)
   }
 
+  claim if (old self).has_her_on(from) { has_seen_her_go(old self, self, from, to) }
+
   @show_peddler(from)
   var paid: Size = 0
   if crossing is :bridge(bridge) { paid = @trolls[Int(bridge)].collect(:peddler) }
@@ -105,8 +156,11 @@ pub fn Marsh.pass(edit self, minutes: Size) {
     is_paid_for((old self).traffic().steps, old @trolls, @trolls)
   }
 
+  claim has_seen_nothing(old self, self)
+
   end = @time.after(minutes)
   while @time.hour() < end.hour() {
+    invariant has_seen_nothing(old self, self)
     invariant if @time.hour() == (old @time).hour() { identical(self, old self) }
     invariant if @time.hour() == (old @time).hour() + 1 {
       is_paid_for((old self).traffic().steps, old @trolls, @trolls)
@@ -128,6 +182,10 @@ fn Marsh.show_peddler(edit self, island: Island) {
       or @troll(bridge) == (old self).troll(bridge)
   }
 
+  claim every bridge: Bridge {
+    has_seen((old self).troll(bridge), @troll(bridge), none, sighting(bridge, island, @time), false)
+  }
+
   for bridge in Bridge.all {
     if Crossing.bridge(bridge).touches(island) { @trolls[Int(bridge)].see_peddler(island, @time) }
   }
@@ -138,6 +196,8 @@ fn Marsh.ring_bell(edit self) {
   claim @time.hour() == (old @time).hour() + 1
   claim same_from_peddler(old @trolls, @trolls)
   claim is_paid_for((old self).traffic().steps, old @trolls, @trolls)
+
+  claim has_seen_nothing(old self, self)
 
   @run_errands()
   @trolls = @revised_trolls()
@@ -174,6 +234,7 @@ fn Marsh.roads(self) -> Roads {
 fn Marsh.run_errands(edit self) {
   claim @time == old @time and same_from_peddler(old @trolls, @trolls)
   claim is_paid_for((old self).traffic().steps, old @trolls, @trolls)
+  claim same_sightings(old @trolls, @trolls)
 
   traffic = @traffic()
   @rng = traffic.rng

@@ -27,6 +27,22 @@ test "a troll doesn't see what she does on other islands" {
   expect visited.troll(:wort) == quiet.troll(:wort)
 }
 
+test "a troll isn't fooled until she turns up on his far bank" {
+  var world = Marsh.new(1)
+  world.pass(100)
+  _ = world.carry_peddler(:ford(:north), :curdle, :highmoot)
+  expect world.time.clock_face() == "10:20" and world.troll(:grub).reason != :she_slipped_by
+  world.pass(40)
+  expect world.troll(:grub).reason == :she_slipped_by
+}
+
+test "only the trolls at the two ends of a causeway see her take it" {
+  var world = Marsh.new(1)
+  _ = world.carry_peddler(:causeway(:east), :heronry, :smokeholm)
+  witnesses = Bridge.all.filter(bridge => world.troll(bridge).last_sighting is not none)
+  expect witnesses == [:nettle, :murk, :wort]
+}
+
 test "every marsh has three trolls of each temper" (seed: Int) {
   expect Temper.all.all(temper => Marsh.new(seed).trolls.count(it => it.temper == temper) == 3)
 }

@@ -49,7 +49,7 @@ pub type Reason =
   | holding_out
   | steady
 
-data Sighting { bank: Island, time: Time }
+pub data Sighting { bank: Island, time: Time }
 
 pub type Troll {
   pub readonly temper: Temper,
@@ -60,9 +60,9 @@ pub type Troll {
   pub readonly from_villagers: Size = 0,
   // What he thinks that the peddler will pay. Slow trade alone won't take his toll below it.
   pub readonly hunch: Toll = 1,
-  last_sighting: Sighting? = none,
+  pub readonly last_sighting: Sighting? = none,
   // The last thing that she did about his bridge in this hour.
-  lesson: Reason? = none,
+  pub readonly lesson: Reason? = none,
   // It starts again from 0 each time that his patience runs out.
   hours_without_lesson: Size = 0,
   takings_this_hour: Size = 0,
@@ -188,4 +188,37 @@ fn Troll.wanted_toll(self) -> Int {
     :slow_trade => @toll - 1
     :opening | :holding_out | :steady => @toll
   }
+}
+
+// He hasn't lost track of a peddler who's on one of his banks.
+pub spec fn Troll.knows_she_is_on(self, bank: Island) -> Bool {
+  if @last_sighting is some(last) { last.bank == bank } else { true }
+}
+
+// What he makes of one of her moves. `departure` and `arrival` are none where he can't see her.
+pub spec fn has_seen(
+  was: Troll,
+  now: Troll,
+  departure: Sighting?,
+  arrival: Sighting?,
+  is_new_hour: Bool,
+) -> Bool {
+  is_paid = now.from_peddler > was.from_peddler
+  earlier = if is_paid { none } else { departure else was.last_sighting }
+  now.last_sighting == (arrival else earlier)
+    and if earlier is some(start)
+        and arrival is some(end)
+        and start.bank != end.bank
+        and end.time.minutes - start.time.minutes <= 180 {
+          now.lesson
+            == if end.time.minutes - start.time.minutes < 60 {
+              :she_slipped_by
+            } else {
+              :she_went_far_round
+            }
+        } else if is_new_hour {
+          now.lesson is none
+        } else {
+          now.lesson == if is_paid { :she_paid } else { was.lesson }
+        }
 }
