@@ -1,7 +1,10 @@
 // One game: the peddler, and what she may do. This knows nothing about the screen.
 import ./delta { Bridge, Crossing, Footbridge, Island }
 import ./market { Cheese, Market, made_on }
-import ./marsh { Marsh, has_seen_her_go, has_seen_nothing, is_bank, is_paid_for, same_tolls }
+import ./marsh {
+  Marsh, all_revised_once, none_revised, has_seen_her_go, has_seen_nothing, is_bank, is_paid_for,
+  same_tolls,
+}
 
 pub const starting_purse = 40
 pub const boat_price = 1500
@@ -103,6 +106,13 @@ pub fn Game.play(edit self, move: Move) {
     has_seen_her_go(old @marsh, @marsh, old @island, @island)
   } else {
     has_seen_nothing(old @marsh, @marsh)
+  }
+
+  // Each troll revises his toll once if the hour changes, and before he sees where she has gone.
+  claim if @marsh.time.hour() == (old @marsh).time.hour() {
+    none_revised((old @marsh).trolls, @marsh.trolls)
+  } else {
+    all_revised_once(old @marsh, @marsh)
   }
 
   // No troll learns anything from her trading.

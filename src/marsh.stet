@@ -4,7 +4,10 @@ import arrays
 import random { Rng }
 import ./clock { Time }
 import ./delta { Bridge, Crossing, Footbridge, Island }
-import ./troll { Sighting, Signs, Temper, Troll, has_seen, max_toll }
+import ./troll {
+  Sighting, Signs, Temper, Troll, has_not_revised, has_revised_once, has_seen, max_toll,
+  revises_once,
+}
 import ./villagers { Roads, Traffic }
 
 const bridge_count = Bridge.all.size
@@ -92,6 +95,17 @@ pub spec fn has_seen_her_go(before: Marsh, after: Marsh, from: Island, to: Islan
   }
 }
 
+pub spec fn none_revised(before: [Troll; bridge_count], after: [Troll; bridge_count]) -> Bool {
+  every at in 0..bridge_count { has_not_revised(before[at], after[at]) }
+}
+
+// Each troll went by the signs as they stood before any was repainted.
+pub spec fn all_revised_once(before: Marsh, after: Marsh) -> Bool {
+  every bridge: Bridge {
+    has_revised_once(before.troll(bridge), after.troll(bridge), before.signs_near(bridge))
+  }
+}
+
 spec fn same_sightings(before: [Troll; bridge_count], after: [Troll; bridge_count]) -> Bool {
   every at in 0..bridge_count {
     after[at].last_sighting == before[at].last_sighting and after[at].lesson == before[at].lesson
@@ -139,10 +153,16 @@ pub fn Marsh.carry_peddler(edit self, crossing: Crossing, from: Island, to: Isla
 
   claim if (old self).has_her_on(from) { has_seen_her_go(old self, self, from, to) }
 
+  claim if @time.hour() == (old @time).hour() { none_revised(old @trolls, @trolls) }
+  claim if @time.hour() != (old @time).hour() and (old self).has_her_on(from) {
+    all_revised_once(old self, self)
+  }
+
   @show_peddler(from)
   var paid: Size = 0
   if crossing is :bridge(bridge) { paid = @trolls[Int(bridge)].collect(:peddler) }
   prove @roads() == (old self).roads()
+  proof same_signs(old self, self)
   @pass(crossing.minutes())
   @show_peddler(to)
   paid
@@ -154,6 +174,7 @@ pub fn Marsh.pass(edit self, minutes: Size) {
   claim if @time.hour() == (old @time).hour() { identical(self, Marsh { ..old self, time: @time }) }
   claim if @time.hour() == (old @time).hour() + 1 {
     is_paid_for((old self).traffic().steps, old @trolls, @trolls)
+      and all_revised_once(old self, self)
   }
 
   claim has_seen_nothing(old self, self)
@@ -164,6 +185,7 @@ pub fn Marsh.pass(edit self, minutes: Size) {
     invariant if @time.hour() == (old @time).hour() { identical(self, old self) }
     invariant if @time.hour() == (old @time).hour() + 1 {
       is_paid_for((old self).traffic().steps, old @trolls, @trolls)
+        and all_revised_once(old self, self)
     }
 
     @ring_bell()
@@ -176,6 +198,7 @@ pub fn Marsh.pass(edit self, minutes: Size) {
 fn Marsh.show_peddler(edit self, island: Island) {
   claim identical(self, Marsh { ..old self, trolls: @trolls })
   claim same_from_peddler(old @trolls, @trolls) and is_paid_for([], old @trolls, @trolls)
+  claim none_revised(old @trolls, @trolls)
   claim every bridge: Bridge {
     island == bridge.banks.0
       or island == bridge.banks.1
@@ -199,7 +222,20 @@ fn Marsh.ring_bell(edit self) {
 
   claim has_seen_nothing(old self, self)
 
+  claim all_revised_once(old self, self)
+
   @run_errands()
+  proof same_signs(old self, self)
+  prove every bridge: Bridge {
+    has_revised_once(
+      (old self).troll(bridge),
+      @revised_troll(bridge),
+      (old self).signs_near(bridge),
+    )
+  } by {
+    revises_once((old self).troll(bridge), @troll(bridge), @signs_near(bridge))
+  }
+
   @trolls = @revised_trolls()
   @time = @time.after(@time.minutes_to_bell())
 }
@@ -216,9 +252,7 @@ fn Marsh.revised_trolls(self) -> [Troll; bridge_count] {
 }
 
 fn Marsh.revised_troll(self, bridge: Bridge) -> Troll {
-  var keeper = @troll(bridge)
-  keeper.revise(@signs_near(bridge))
-  keeper
+  @troll(bridge).revised(@signs_near(bridge))
 }
 
 // Where the villagers go in this hour. They pay when it ends.
@@ -234,7 +268,8 @@ fn Marsh.roads(self) -> Roads {
 fn Marsh.run_errands(edit self) {
   claim @time == old @time and same_from_peddler(old @trolls, @trolls)
   claim is_paid_for((old self).traffic().steps, old @trolls, @trolls)
-  claim same_sightings(old @trolls, @trolls)
+  claim same_sightings(old @trolls, @trolls) and none_revised(old @trolls, @trolls)
+  claim @washed_out_at == old @washed_out_at
 
   traffic = @traffic()
   @rng = traffic.rng
@@ -289,4 +324,13 @@ pub proof fn troll_goes_by_what_he_sees(one: Marsh, other: Marsh, bridge: Bridge
 
   prove one.signs_near(bridge) == other.signs_near(bridge) by { cases bridge }
   prove one.revised_troll(bridge) == other.revised_troll(bridge)
+}
+
+// The signs read the same until the trolls revise them.
+proof fn same_signs(before: Marsh, after: Marsh) {
+  require none_revised(before.trolls, after.trolls)
+  require before.time == after.time and before.washed_out_at == after.washed_out_at
+  claim every bridge: Bridge { before.signs_near(bridge) == after.signs_near(bridge) } by {
+    cases bridge
+  }
 }

@@ -165,6 +165,11 @@ pub fn Troll.revise(edit self, signs: Signs) {
   @takings_this_hour = 0
 }
 
+pub fn Troll.revised(take self, signs: Signs) -> Troll {
+  @revise(signs)
+  self
+}
+
 fn Troll.reading_of_trade(self, signs: Signs) -> Reason {
   if signs.is_beside_free_bridge { return :free_bridge }
   if @takings_this_hour == 0 or 2 * @takings_this_hour < @takings_last_hour {
@@ -221,4 +226,41 @@ pub spec fn has_seen(
         } else {
           now.lesson == if is_paid { :she_paid } else { was.lesson }
         }
+}
+
+// All that he goes by but his sightings of her.
+pub spec fn Troll.without_sightings(self) -> Troll {
+  Troll { ..self, last_sighting: none, lesson: none }
+}
+
+// He has done nothing but watch and collect, and has counted each coin in this hour's takings.
+pub spec fn has_not_revised(was: Troll, now: Troll) -> Bool {
+  now.takings_this_hour - was.takings_this_hour == now.takings() - was.takings()
+    and now.without_sightings() == Troll {
+      ..was.without_sightings(),
+      from_peddler: now.from_peddler,
+      from_villagers: now.from_villagers,
+      takings_this_hour: now.takings_this_hour,
+    }
+}
+
+// He has revised his toll once, by these signs, the hour's takings and what he knew before, and by
+// her paying him if she did.
+pub spec fn has_revised_once(was: Troll, now: Troll, signs: Signs) -> Bool {
+  at_bell = Troll {
+    ..was.without_sightings(),
+    lesson: if now.from_peddler > was.from_peddler { :she_paid } else { was.lesson },
+    from_peddler: now.from_peddler,
+    from_villagers: now.from_villagers,
+    takings_this_hour: now.takings_last_hour,
+  }
+
+  now.takings_last_hour - was.takings_this_hour == now.takings() - was.takings()
+    and now.without_sightings() == at_bell.revised(signs).without_sightings()
+}
+
+pub proof fn revises_once(was: Troll, at_bell: Troll, signs: Signs) {
+  require has_not_revised(was, at_bell)
+  require at_bell.lesson == was.lesson and at_bell.from_peddler == was.from_peddler
+  claim has_revised_once(was, at_bell.revised(signs), signs)
 }
