@@ -115,6 +115,12 @@ pub fn Game.play(edit self, move: Move) {
     all_revised_once(old @marsh, @marsh)
   }
 
+  // If she's on his bridge when the bell rings, he adds his greed, whichever way she's going.
+  claim if move is :cross(:bridge(bridge)) and @marsh.time.hour() != (old @marsh).time.hour() {
+    keeper = (old @marsh).troll(bridge)
+    @marsh.troll(bridge).toll == min(keeper.toll + keeper.temper.greed, 99)
+  }
+
   // No troll learns anything from her trading.
   claim if move is :buy | :sell(_) { identical(@marsh, old @marsh) }
 
@@ -289,4 +295,27 @@ pub fn trolls_are_blind_to_purse(take one: Game, take other: Game, move: Move) -
   one.play(move) catch _ { return proof_only(true) }
   other.play(move) catch _ { return proof_only(true) }
   proof_only(identical(one.marsh, other.marsh) and one.island == other.island)
+}
+
+// Whatever move she's making when the bell rings, a troll whom she isn't paying posts the toll that
+// he would have if she'd sat and waited. Unless she starts or ends on one of his banks, he can't
+// tell the two apart at all. A move that ends before the bell is as if she'd done nothing.
+pub fn trolls_are_blind_to_plans(game: Game, move: Move, bridge: Bridge) -> ProofOnly<Bool> {
+  proved require move != :cross(:bridge(bridge))
+  claim if game.marsh.traffic() returns _ { result }
+
+  var moved = copy game, idle = copy game
+  moved.play(move) catch _ { return proof_only(true) }
+  if moved.marsh.time.hour() != game.marsh.time.hour() {
+    idle.play(:wait) catch _ { return proof_only(false) }
+  }
+
+  (one, other) = (moved.marsh.troll(bridge), idle.marsh.troll(bridge))
+  proof_only(
+    if is_bank(game.island, bridge.banks) or is_bank(moved.island, bridge.banks) {
+      one.without_sightings() == other.without_sightings()
+    } else {
+      one == other
+    }
+  )
 }
