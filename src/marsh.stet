@@ -6,7 +6,6 @@ import ./clock { Time }
 import ./delta { Bridge, Crossing, Footbridge, Island }
 import ./troll {
   Sighting, Signs, Temper, Troll, has_not_revised, has_revised_once, has_seen, max_toll,
-  revises_once,
 }
 import ./villagers { Roads, Traffic }
 
@@ -219,10 +218,7 @@ fn Marsh.ring_bell(edit self) {
   claim @time.hour() == (old @time).hour() + 1
   claim same_from_peddler(old @trolls, @trolls)
   claim is_paid_for((old self).traffic().steps, old @trolls, @trolls)
-
-  claim has_seen_nothing(old self, self)
-
-  claim all_revised_once(old self, self)
+  claim has_seen_nothing(old self, self) and all_revised_once(old self, self)
 
   @run_errands()
   proof same_signs(old self, self)
@@ -232,8 +228,6 @@ fn Marsh.ring_bell(edit self) {
       @revised_troll(bridge),
       (old self).signs_near(bridge),
     )
-  } by {
-    revises_once((old self).troll(bridge), @troll(bridge), @signs_near(bridge))
   }
 
   @trolls = @revised_trolls()

@@ -258,9 +258,3 @@ pub spec fn has_revised_once(was: Troll, now: Troll, signs: Signs) -> Bool {
   now.takings_last_hour - was.takings_this_hour == now.takings() - was.takings()
     and now.without_sightings() == at_bell.revised(signs).without_sightings()
 }
-
-pub proof fn revises_once(was: Troll, at_bell: Troll, signs: Signs) {
-  require has_not_revised(was, at_bell)
-  require at_bell.lesson == was.lesson and at_bell.from_peddler == was.from_peddler
-  claim has_revised_once(was, at_bell.revised(signs), signs)
-}
