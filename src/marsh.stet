@@ -29,88 +29,6 @@ pub type Marsh {
     if @time.hour() == (old @time).hour() { same_tolls(old @trolls, @trolls) }
   }
 
-pub spec fn same_tolls(before: [Troll; bridge_count], after: [Troll; bridge_count]) -> Bool {
-  every at in 0..bridge_count { after[at].toll == before[at].toll }
-}
-
-spec fn same_from_peddler(before: [Troll; bridge_count], after: [Troll; bridge_count]) -> Bool {
-  every at in 0..bridge_count { after[at].from_peddler == before[at].from_peddler }
-}
-
-// Each troll has had his posted toll for each of these villagers' steps that's over his own bridge,
-// and nothing else from any villager.
-pub spec fn is_paid_for(
-  steps: [Crossing],
-  before: [Troll; bridge_count],
-  after: [Troll; bridge_count],
-) -> Bool {
-  every bridge: Bridge {
-    trips = steps.count(step => step == :bridge(bridge))
-    after[Int(bridge)].from_villagers
-      == before[Int(bridge)].from_villagers + trips * before[Int(bridge)].toll
-  }
-}
-
-pub spec fn is_bank(island: Island, banks: (Island, Island)) -> Bool {
-  island == banks.0 or island == banks.1
-}
-
-// What this bridge's troll sees of a peddler who stands on an island at some time.
-pub spec fn sighting(bridge: Bridge, island: Island, time: Time) -> Sighting? {
-  if is_bank(island, bridge.banks) { Sighting { bank: island, time } } else { none }
-}
-
-// No troll believes that she's on his far bank while she stands on this one.
-pub spec fn Marsh.has_her_on(self, island: Island) -> Bool {
-  every bridge: Bridge {
-    if is_bank(island, bridge.banks) { @troll(bridge).knows_she_is_on(island) }
-  }
-}
-
-// No troll has seen anything of her.
-pub spec fn has_seen_nothing(before: Marsh, after: Marsh) -> Bool {
-  every bridge: Bridge {
-    has_seen(
-      before.troll(bridge),
-      after.troll(bridge),
-      none,
-      none,
-      after.time.hour() != before.time.hour(),
-    )
-  }
-}
-
-// The trolls at one end saw her as she set out, those at the other as she arrived, and the rest saw
-// nothing.
-pub spec fn has_seen_her_go(before: Marsh, after: Marsh, from: Island, to: Island) -> Bool {
-  every bridge: Bridge {
-    has_seen(
-      before.troll(bridge),
-      after.troll(bridge),
-      sighting(bridge, from, before.time),
-      sighting(bridge, to, after.time),
-      after.time.hour() != before.time.hour(),
-    )
-  }
-}
-
-pub spec fn none_revised(before: [Troll; bridge_count], after: [Troll; bridge_count]) -> Bool {
-  every at in 0..bridge_count { has_not_revised(before[at], after[at]) }
-}
-
-// Each troll went by the signs as they stood before any was repainted.
-pub spec fn all_revised_once(before: Marsh, after: Marsh) -> Bool {
-  every bridge: Bridge {
-    has_revised_once(before.troll(bridge), after.troll(bridge), before.signs_near(bridge))
-  }
-}
-
-spec fn same_sightings(before: [Troll; bridge_count], after: [Troll; bridge_count]) -> Bool {
-  every at in 0..bridge_count {
-    after[at].last_sighting == before[at].last_sighting and after[at].lesson == before[at].lesson
-  }
-}
-
 // The seed deals out the tempers, three of each, and then the villagers' errands.
 pub fn Marsh.new(seed: Int) -> Marsh {
   var rng = random.new(seed), trolls = [Troll.new(:mild); bridge_count]
@@ -255,7 +173,7 @@ pub fn Marsh.traffic(self) -> Traffic { villagers.hour_of_errands(@rng, @roads()
 fn Marsh.roads(self) -> Roads {
   Roads {
     tolls: arrays.map(@trolls, keeper => Size(keeper.toll)),
-    is_standing: arrays.map(@washed_out_at, hour => hour > @time.hour()),
+    is_standing: arrays.map(Footbridge.all, footbridge => @is_standing(footbridge)),
   }
 }
 
@@ -290,6 +208,90 @@ fn Marsh.signs_near(self, bridge: Bridge) -> Signs {
     Footbridge.all.any(footbridge => footbridge.beside == bridge and @is_standing(footbridge))
 
   signs
+}
+
+// The terms that the claims use. None of this runs.
+
+pub spec fn same_tolls(before: [Troll; bridge_count], after: [Troll; bridge_count]) -> Bool {
+  every at in 0..bridge_count { after[at].toll == before[at].toll }
+}
+
+spec fn same_from_peddler(before: [Troll; bridge_count], after: [Troll; bridge_count]) -> Bool {
+  every at in 0..bridge_count { after[at].from_peddler == before[at].from_peddler }
+}
+
+// Each troll has had his posted toll for each of these villagers' steps that's over his own bridge,
+// and nothing else from any villager.
+pub spec fn is_paid_for(
+  steps: [Crossing],
+  before: [Troll; bridge_count],
+  after: [Troll; bridge_count],
+) -> Bool {
+  every bridge: Bridge {
+    trips = steps.count(step => step == :bridge(bridge))
+    after[Int(bridge)].from_villagers
+      == before[Int(bridge)].from_villagers + trips * before[Int(bridge)].toll
+  }
+}
+
+pub spec fn is_bank(island: Island, banks: (Island, Island)) -> Bool {
+  island == banks.0 or island == banks.1
+}
+
+// What this bridge's troll sees of a peddler who stands on an island at some time.
+pub spec fn sighting(bridge: Bridge, island: Island, time: Time) -> Sighting? {
+  if is_bank(island, bridge.banks) { Sighting { bank: island, time } } else { none }
+}
+
+// No troll believes that she's on his far bank while she stands on this one.
+pub spec fn Marsh.has_her_on(self, island: Island) -> Bool {
+  every bridge: Bridge {
+    if is_bank(island, bridge.banks) { @troll(bridge).knows_she_is_on(island) }
+  }
+}
+
+// No troll has seen anything of her.
+pub spec fn has_seen_nothing(before: Marsh, after: Marsh) -> Bool {
+  every bridge: Bridge {
+    has_seen(
+      before.troll(bridge),
+      after.troll(bridge),
+      none,
+      none,
+      after.time.hour() != before.time.hour(),
+    )
+  }
+}
+
+// The trolls at one end saw her as she set out, those at the other as she arrived, and the rest saw
+// nothing.
+pub spec fn has_seen_her_go(before: Marsh, after: Marsh, from: Island, to: Island) -> Bool {
+  every bridge: Bridge {
+    has_seen(
+      before.troll(bridge),
+      after.troll(bridge),
+      sighting(bridge, from, before.time),
+      sighting(bridge, to, after.time),
+      after.time.hour() != before.time.hour(),
+    )
+  }
+}
+
+pub spec fn none_revised(before: [Troll; bridge_count], after: [Troll; bridge_count]) -> Bool {
+  every at in 0..bridge_count { has_not_revised(before[at], after[at]) }
+}
+
+// Each troll went by the signs as they stood before any was repainted.
+pub spec fn all_revised_once(before: Marsh, after: Marsh) -> Bool {
+  every bridge: Bridge {
+    has_revised_once(before.troll(bridge), after.troll(bridge), before.signs_near(bridge))
+  }
+}
+
+spec fn same_sightings(before: [Troll; bridge_count], after: [Troll; bridge_count]) -> Bool {
+  every at in 0..bridge_count {
+    after[at].last_sighting == before[at].last_sighting and after[at].lesson == before[at].lesson
+  }
 }
 
 spec fn share_a_bank(one: Bridge, other: Bridge) -> Bool {
