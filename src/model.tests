@@ -1,6 +1,7 @@
 // A plain version of the whole game, written from NOTES.md, and tests that the real one agrees with
 // it after every move. It keeps a diary of all that has happened, and works out the rest from that.
-// It shares only the map, the seed's draws, the villagers' choice of route and the cheese prices.
+// It shares only the map, the table of cheeses, the seed's draws and the villagers' choice of
+// route.
 import random { Rng }
 import ./delta { Bridge, Crossing, Footbridge, Island, crossings }
 import ./game { Game, Move }
@@ -11,6 +12,7 @@ import ./villagers
 
 data Payment { hour: Int, coins: Int, is_hers: Bool }
 data Glimpse { minute: Int, island: Island }
+data Sale { day: Int, island: Island, cheese: Cheese }
 data Lesson { hour: Int, reason: Reason }
 
 data PlainTroll {
@@ -26,12 +28,13 @@ data PlainTroll {
 
 data PlainGame {
   rng: Rng,
-  market: Market,
+  calendar: List<Island>,
   trolls: List<PlainTroll>,
   minute: Int = 0,
   island: Island = :curdle,
   purse: Int = 40,
   pack: List<Cheese> = [],
+  sales: List<Sale> = [],
   // The hour in which each footbridge's last repair was finished.
   repaired: Map<Footbridge, Int> = Map(),
 }
@@ -39,7 +42,8 @@ data PlainGame {
 fn PlainGame.new(seed: Int) -> PlainGame {
   var rng = random.new(seed), tempers = List.filled_by(9, at => Temper.all[at % 3])
   rng.shuffle(edit tempers)
-  PlainGame { rng, market: Market.new(seed), trolls: tempers.map(temper => PlainTroll { temper }) }
+  trolls = tempers.map(temper => PlainTroll { temper })
+  PlainGame { rng, calendar: Market.new(seed).calendar, trolls }
 }
 
 fn is_bank(island: Island, crossing: Crossing) -> Bool {
@@ -100,6 +104,14 @@ fn PlainGame.is_standing(self, planks: Footbridge) -> Bool {
 }
 
 fn PlainGame.is_over(self) -> Bool { @purse >= 1500 or @hour() >= 100 }
+
+fn PlainGame.price(self, sale: Sale) -> Int {
+  (here, dairy) = (sale.island, sale.cheese.dairy)
+  steps = (here.row - dairy.row).abs() + (here.column - dairy.column).abs()
+  usual = sale.cheese.cost + steps * sale.cheese.markup
+  extra = if @calendar[sale.day] == here { usual / 2 } else { 0 }
+  max(usual + extra - @sales.count(earlier => earlier == sale), 1)
+}
 
 fn PlainGame.pay(edit self, bridge: Bridge, is_hers: Bool) {
   hour = @hour()
@@ -197,7 +209,9 @@ fn PlainGame.play(edit self, move: Move) -> Bool {
     }
     :sell(cheese) => {
       _ = @pack.remove(@pack.find(cheese) else return false)
-      @purse += @market.sell(@hour() / 10, @island, cheese)
+      sale = Sale { day: @hour() / 10, island: @island, cheese }
+      @purse += @price(sale)
+      @sales.push(sale)
     }
     :repair(planks) => {
       is_here = is_bank(@island, :footbridge(planks))
