@@ -47,10 +47,14 @@ pub fn App.play(edit self, move: Move, repeats: Bool = false) {
 }
 
 pub fn App.cross(edit self, crossing: Crossing?) {
+  claim if @is_refusal { identical(@game, old @game) }
+
   if crossing is some(chosen) { @play(:cross(chosen)) } else { @refuse(:not_from_here) }
 }
 
 pub fn App.repair(edit self) {
+  claim if @is_refusal { identical(@game, old @game) }
+
   if @game.island.footbridge() is some(ruin) {
     @play(:repair(ruin))
   } else {

@@ -162,6 +162,22 @@ test "no move is made behind the takings, the question about quitting or the end
   expect state.game.purse == before.purse and state.game.marsh.time == before.marsh.time
 }
 
+test "selling a packful stops at the wheel that wins the boat" {
+  var played = Game.new(1)
+  loop {
+    move = canny.next_move(played)
+    var next = copy played
+    next.play(move)
+    if next.is_over() { break }
+    played = next
+  }
+
+  var state = App { seed: 1, game: copy played }
+  expect played.pack.size > 1
+  _ = type_into(edit state, "{selling_keys(played.pack[0]).1}")
+  expect state.game.ending() == :boat and state.game.pack.size == played.pack.size - 1
+}
+
 test "ten idle days end without a boat, and the marsh can be played again" {
   idle = "w".repeat(100)
   expect screen_after(idle).contains("You are 1460 short of a boat.")
@@ -304,6 +320,41 @@ test "a sign shows which way its toll went at the last bell" {
 // Returns each line of a page, with no border and single spaces.
 fn page_lines(screen: Str) -> List<Text> {
   screen.lines().map(line => line.words().filter(word => word != "│").join(" "))
+}
+
+// Checks the figures that she plans by: the day, the prices, and the tolls on the ways out.
+fn check_board(screen: Str, played: Game) {
+  (day, text) = (played.marsh.time.minutes / 600, screen.words().list().join(" "))
+  expect text.starts_with("Day {day + 1} of 10 ")
+    and text.contains("Purse {played.purse} Boat 1500")
+  expect text.contains("Costs 3 6 9")
+  for island in Island.all {
+    prices = Cheese.all.map(cheese => "{played.market.price(day, island, cheese)}")
+    expect text.contains("{island.title} {prices.join(" ")} ")
+  }
+
+  for at, arrow in ["↑", "←", "→", "↓"] {
+    if played.island.road(Direction.all[at]) is some(road) {
+      expect toll_on_screen(screen, arrow) == played.marsh.toll(road)
+    }
+  }
+
+  if played.island.footbridge() is some(planks) and not played.marsh.is_standing(planks) {
+    expect text.contains("r: 15 coins and 60 min.")
+  }
+}
+
+test "all game long, a key makes just its one move, and the board's figures are the game's" {
+  player = each(canny, heedless)
+  var state = App.new(2), twin = Game.new(2), screen = type_into(edit state, "")
+  while not twin.is_over() {
+    check_board(screen, twin)
+    move = player.next_move(twin)
+    screen = type_into(edit state, key_for(twin, move))
+    twin.play(move)
+    expect state.game.purse == twin.purse and state.game.pack == twin.pack
+    expect state.game.island == twin.island and state.game.marsh.time == twin.marsh.time
+  }
 }
 
 test "after a whole game, the takings and the accounts show where every coin went" {
