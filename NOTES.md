@@ -23,7 +23,7 @@ None.
 - If he sees her on one bank and then on the other within three hours, and she hasn't paid him between, he cuts his toll: to two thirds if she took under an hour, and otherwise to half, rounded down either way. If she does both in one hour, the later one counts.
 - In other hours, growing takings add a coin unless a rival in sight is 2 or more cheaper. Slow trade (rule 7) takes one off, but not below what she has taught him that she'll pay. That floor drops by a coin for every four hours that she leaves him alone.
 - In those hours, a troll beside a standing footbridge cuts 2 instead, and marks his sign. A troll with slow trade who sees a marked sign 3 or more below his own cuts 1, and marks his too. Both ignore the floor.
-- Villagers travel every hour by the cheapest way in tolls and time, or stay at home if it's too dear. They use footbridges but not fords.
+- Villagers travel every hour by the cheapest way in tolls and time, or stay at home if it's too dear. They use footbridges but not fords, and pay as the hour ends.
 - A repair costs 15 coins and an hour. The footbridge stands for ten changes of the hour, and bears her with at most two wheels.
 - She starts on Curdle with 40 coins, and her pack holds eight wheels. Trading takes no time, and dairies never run out.
 - Every island buys every cheese, for more the further it is from the dairy. The day's market pays half as much again, rounded down. Each sale takes a coin off that price until dawn, down to 1.

@@ -19,15 +19,24 @@ It needs a UTF-8 terminal of at least 80 by 24. Time passes only when you move, 
 
 ## What's proved
 - **Trolls can't see your purse.** Two peddlers with any purses and packs, who make the same move from the same place in the same marsh, leave every troll in the same state. Buying and selling change nothing for any troll.
-- **A troll goes by what he sees.** His next toll depends only on his own memories and the signs on his own two banks. Your being on an island changes nothing for a troll who has no bank there.
+- **Trolls can't see your plans.** Whatever move you're making as the hour changes, a troll whom you aren't paying posts the toll that he would have if you'd sat and waited. One whom you are paying adds his greed, up to 99.
+- **A troll sees you just where and when you stand on one of his banks,** as you set out and as you arrive. He thinks that you went round him just when he sees you on one bank and then the other within three hours, unpaid. If a move starts and ends elsewhere, he can't tell it from your sitting still.
+- **A troll goes by what he sees.** He revises his toll once at each change of the hour, from his own takings and memories and the signs on his own two banks, and nothing else. That he heeds every one of those signs is only tested.
 - **A troll knows slow trade.** In an hour when you neither pay him nor go round him, and no footbridge stands beside him, he treats his trade as slow just when he took nothing, or less than exactly half of what he took in the hour before. He then takes a coin off, unless he's down to the floor that you taught him and sees no price war to join.
 - **Slow trade alone never takes a toll below that floor.** The floor is the toll that he posted after you last paid him or went round him, until time or a price war wears it down.
 - **A posted toll holds until the hour changes.** A crossing costs exactly what was posted as you set out. While the game lasts, a troll lets you over just when you're on his bank and have that much.
-- **Every coin of your tolls goes to the troll whose bridge you crossed,** and to no other. What the trolls have had from villagers adds up to what the villagers paid.
-- **Your purse is what you started with, plus your earnings, less your spending.** A move that's refused changes nothing, and every move is refused once the game is over.
+- **Every coin of your tolls goes to the troll whose bridge you crossed,** and to no other. Cheese and timber put nothing in any troll's takings.
+- **So does every coin of the villagers'.** As the hour ends, each troll gets his posted toll for each time that a villager's route crosses his bridge, and nothing else from them. Finding those routes is only tested.
+- **Your purse is what you started with, plus your earnings, less your spending,** and no move overdraws it. A wheel costs its dairy's price, timber costs 15, an odd job pays 2, and a sale pays the going price and takes that wheel from your pack. Working out the going price is only tested.
+- **A move is refused just when it should be:** the game is over, you can't pay, you aren't at the right place, the way is closed or the planks already stand, or your pack is too full or lacks that cheese. When the tide is low and how long planks stand are only tested. A move that's refused changes nothing in the game.
+- **You win just when your purse holds 1,500 coins or more,** and otherwise lose just when ten days have passed. Each move takes the time that NOTES.md gives it.
+
+The proofs are about the rules, and stop short of the keys and the screen. They cover moves that finish: that none crashes or hangs is only tested. Overflow, and the lookups that find a villager's route, are checked at run time.
 
 ## What's only tested
-How far a toll moves for any other reason, how fast a floor wears down, that a troll notices your detours and the signs in sight, that he revises his toll once at each change of the hour, the villagers' routes, the tide, footbridges, cheese prices, when the game ends, and the screen, including that it shows the toll that you pay. So is the balance: on eight marshes, a simple player who uses detours, fords and repairs wins in the last three days, and one who pays whatever is asked doesn't save half a boat.
+Besides the jobs named above: how far a toll moves for any other reason, how fast a floor wears down, and the order of the markets. Whole games are compared, move by move, with a plain version of the rules in src/model.tests. It shares the map, the seed's draws and the villagers' choice of route with the real game, and the routes have tests of their own.
+
+The keys and the screen are tested through whole games, including that the chart's signs and the list of ways out show the toll that you pay. So is the balance: on eight marshes, a simple player who uses detours, fords and repairs wins in the last three days, and one who pays whatever is asked doesn't save half a boat.
 
 ## The code
 src/game.stet has the peddler's moves, src/marsh.stet the world around her, and src/troll.stet one troll's mind. src/view.stet has the layout and the keys. NOTES.md lists the rules.
