@@ -98,6 +98,7 @@ pub fn Marsh.pass(edit self, minutes: Size) {
 
   end = @time.after(minutes)
   while @time.hour() < end.hour() {
+    // A bell shows her to nobody. The prover can find this for itself, but only by a long search.
     invariant has_seen_nothing(old self, self)
     invariant if @time.hour() == (old @time).hour() { identical(self, old self) }
     invariant if @time.hour() == (old @time).hour() + 1 {
