@@ -349,6 +349,15 @@ test "all game long, a key makes just its one move, and the board's figures are 
   var state = App.new(2), twin = Game.new(2), screen = type_into(edit state, "")
   while not twin.is_over() {
     check_board(screen, twin)
+
+    // Neither player passes the time once she's rich, so try that on the side.
+    var idler = copy state
+    _ = type_into(edit idler, "wo")
+    if twin.purse < 1498 and twin.marsh.time.hour() < 99 {
+      expect idler.game.purse == twin.purse + 2
+      expect idler.game.marsh.time.minutes == (twin.marsh.time.hour() + 2) * 60
+    }
+
     move = player.next_move(twin)
     screen = type_into(edit state, key_for(twin, move))
     twin.play(move)
