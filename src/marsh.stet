@@ -1,6 +1,5 @@
 // The world that the peddler moves through: the time, the trolls and the villagers. It holds
 // nothing of hers, so no toll can depend on her purse or her pack.
-import arrays
 import random { Rng }
 import ./clock { Time }
 import ./delta { Bridge, Crossing, Footbridge, Island }
@@ -172,10 +171,15 @@ fn Marsh.revised_troll(self, bridge: Bridge) -> Troll {
 pub fn Marsh.traffic(self) -> Traffic { villagers.hour_of_errands(@rng, @roads()) }
 
 fn Marsh.roads(self) -> Roads {
-  Roads {
-    tolls: arrays.map(@trolls, keeper => Size(keeper.toll)),
-    is_standing: arrays.map(Footbridge.all, footbridge => @is_standing(footbridge)),
+  claim every at in 0..bridge_count { result.tolls[at] == @trolls[at].toll }
+  claim every at in 0..footbridge_count {
+    result.is_standing[at] == @is_standing(Footbridge.all[at])
   }
+
+  var roads = Roads { tolls: [0; bridge_count], is_standing: [false; footbridge_count] }
+  for at, keeper in @trolls { roads.tolls[at] = keeper.toll }
+  for at, footbridge in Footbridge.all { roads.is_standing[at] = @is_standing(footbridge) }
+  roads
 }
 
 fn Marsh.run_errands(edit self) {
