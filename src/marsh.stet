@@ -57,6 +57,7 @@ pub fn Marsh.open(edit self, footbridge: Footbridge) {
 // Takes the peddler across, and returns what she paid. She pays as she sets out.
 pub fn Marsh.carry_peddler(edit self, crossing: Crossing, from: Island, to: Island) -> Size {
   claim result == (old self).toll(crossing)
+  claim @time.minutes == old @time.minutes + crossing.minutes()
   claim every bridge: Bridge {
     share = if crossing == :bridge(bridge) { result } else { 0 }
     @troll(bridge).from_peddler == (old self).troll(bridge).from_peddler + share
@@ -80,6 +81,12 @@ pub fn Marsh.carry_peddler(edit self, crossing: Crossing, from: Island, to: Isla
   prove @roads() == (old self).roads()
   proof same_signs(old self, self)
   @pass(crossing.minutes())
+
+  // The trolls have revised their tolls before any of them sees her arrive.
+  prove if @time.hour() != (old @time).hour() and (old self).has_her_on(from) {
+    all_revised_once(old self, self)
+  }
+
   @show_peddler(to)
   paid
 }
