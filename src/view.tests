@@ -202,6 +202,16 @@ test "an odd job in the last hour wins on the tenth day, though it would end at 
   expect type_into(edit state, "o").contains("You push off on day 10,")
 }
 
+test "an odd job in the last hour of the eighth day wins on the eighth day" {
+  var played = Game.new(2)
+  while played.purse < 1498 { played.play(canny.next_move(played)) }
+  while played.marsh.time.hour() < 79 { played.play(:wait) }
+
+  var state = App { seed: 2, game: played }
+  expect type_into(edit state, "").starts_with("Day 8 of 10  17:00")
+  expect type_into(edit state, "o").contains("You push off on day 8,")
+}
+
 fn key_for(played: Game, move: Move) -> Text {
   match move {
     :cross(:ford(_)) => "f"
