@@ -1,4 +1,5 @@
 // One game: the peddler, and what she may do. This knows nothing about the screen.
+import ./clock { market_days }
 import ./delta { Bridge, Crossing, Footbridge, Island }
 import ./market { Cheese, Market, made_on }
 import ./marsh {
@@ -64,6 +65,9 @@ pub fn Game.ending(self) -> Ending? {
 
 pub fn Game.is_over(self) -> Bool { @ending() is not none }
 
+// The first day is 0.
+pub fn Game.winning_day(self) -> Size { min(@marsh.time.day(), market_days - 1) }
+
 pub fn Game.wheels_of(self, cheese: Cheese) -> Size { @pack.count(wheel => wheel == cheese) }
 
 pub fn Game.play(edit self, move: Move) {
@@ -83,6 +87,9 @@ pub fn Game.play(edit self, move: Move) {
       and @spent_on_cheese == old @spent_on_cheese + (if move is :buy { spent } else { 0 })
       and @spent_on_timber == old @spent_on_timber + (if move is :repair(_) { spent } else { 0 })
   }
+
+  // She wins on the day that she makes the winning move, however long it takes.
+  claim if succeeds and @ending() == :boat { @winning_day() == (old @marsh).time.minutes / 600 }
 
   // She gets each wheel that she pays for, and gives up each that she's paid for.
   claim every cheese: Cheese {

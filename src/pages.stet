@@ -105,8 +105,7 @@ fn takings_row(troll: Str, temper: Str, figures: [Str]) -> Text {
 }
 
 pub fn ending(played: Game, how: Ending, seed: Int) {
-  // An odd job pays in advance, so one that wins the game can run past the last dusk.
-  day = min(played.marsh.time.day() + 1, market_days)
+  day = played.winning_day() + 1
   (title, picture, story) = match how {
     :boat => (
       "A boat of your own",
