@@ -27,7 +27,7 @@ None.
 - A repair costs 15 coins and an hour. The footbridge stands for ten changes of the hour, and bears her with at most two wheels.
 - She starts on Curdle with 40 coins, and her pack holds eight wheels. Trading takes no time, and dairies never run out.
 - Every island buys every cheese, for more the further it is from the dairy. The day's market pays half as much again, rounded down. Each sale takes a coin off that price until dawn, down to 1.
-- An odd job pays 2 coins in advance, so she's never stranded. One that she starts before the last dusk can still win her the boat, on day 10.
+- An odd job takes an hour and pays 2 coins in advance, so she's never stranded. One that wins her the boat does so on the day that she starts it, even in the last hour of day 10.
 - She wins the moment that her purse holds 1,500 coins, wherever she is. Unsold cheese counts for nothing.
 - The seed chooses the trolls' tempers, the markets' order and the villagers' errands. The map is always the same.
 - Games aren't saved, so q asks first once the clock has started.

@@ -1,5 +1,4 @@
 // One game: the peddler, and what she may do. This knows nothing about the screen.
-import ./clock { market_days }
 import ./delta { Bridge, Crossing, Footbridge, Island }
 import ./market { Cheese, Market, made_on }
 import ./marsh {
@@ -43,6 +42,8 @@ pub type Game {
   pub readonly island: Island = :curdle,
   pub readonly purse: Size = starting_purse,
   pub readonly earned: Size = 0,
+  // The day on which she last earned anything, which for a winner is the day that she won.
+  pub readonly last_payday: Size = 0,
   pub readonly spent_on_cheese: Size = 0,
   pub readonly spent_on_tolls: Size = 0,
   pub readonly spent_on_timber: Size = 0,
@@ -65,9 +66,6 @@ pub fn Game.ending(self) -> Ending? {
 
 pub fn Game.is_over(self) -> Bool { @ending() is not none }
 
-// The first day is 0.
-pub fn Game.winning_day(self) -> Size { min(@marsh.time.day(), market_days - 1) }
-
 pub fn Game.wheels_of(self, cheese: Cheese) -> Size { @pack.count(wheel => wheel == cheese) }
 
 pub fn Game.play(edit self, move: Move) {
@@ -89,7 +87,7 @@ pub fn Game.play(edit self, move: Move) {
   }
 
   // She wins on the day that she makes the winning move, however long it takes.
-  claim if succeeds and @ending() == :boat { @winning_day() == (old @marsh).time.minutes / 600 }
+  claim if succeeds and @ending() == :boat { @last_payday == (old @marsh).time.minutes / 600 }
 
   // She gets each wheel that she pays for, and gives up each that she's paid for.
   claim every cheese: Cheese {
@@ -242,6 +240,7 @@ fn spend(edit purse: Size, coins: Size) {
 fn Game.earn(edit self, coins: Size) {
   @purse += coins
   @earned += coins
+  @last_payday = @marsh.time.day()
 }
 
 // What a move costs her.

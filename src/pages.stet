@@ -105,12 +105,11 @@ fn takings_row(troll: Str, temper: Str, figures: [Str]) -> Text {
 }
 
 pub fn ending(played: Game, how: Ending, seed: Int) {
-  day = played.winning_day() + 1
   (title, picture, story) = match how {
     :boat => (
       "A boat of your own",
       boat,
-      "You push off on day {day}, and wave to every troll from underneath.",
+      "You push off on day {played.last_payday + 1}, and wave to every troll from underneath.",
     )
     :out_of_time => (
       "The last market closes",
