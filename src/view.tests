@@ -14,6 +14,13 @@ fn screen_after(keys: Str, size: (Int, Int) = (80, 24), seed: Int = 1) -> Text {
   type_into(edit state, keys, size)
 }
 
+// Lets a long walk be written with ^, v, < and > for the arrows.
+fn with_arrows(keys: Str) -> Text {
+  keys.replace("^", up).replace("v", down).replace("<", left).replace(">", right)
+}
+
+fn unwrapped(screen: Str) -> Text { screen.words().list().join(" ") }
+
 fn island_after(keys: Str) -> Island {
   var state = App.new(1)
   _ = type_into(edit state, keys)
@@ -131,8 +138,13 @@ test "the bell brings news of the trolls, which stays up while she trades" {
   expect screen_after("wfw").contains("Fooled: Grub -2.")
   expect screen_after("{right}rw").contains("Price war: Snag -2.")
   expect screen_after("{right}r" + "w".repeat(9)).contains("Dawn.")
-  unwrapped = screen_after("{right}r" + "w".repeat(10)).words().list().join(" ")
-  expect unwrapped.contains("Your planks by Snag wash out.")
+  expect unwrapped(screen_after("{right}r" + "w".repeat(10)))
+    .contains("Your planks by Snag wash out.")
+}
+
+test "a busy hour's news is told to its end" {
+  keys = with_arrows("bbbbbbbbvrcf>^<^vvccccc^cc>v^>^bbv<<vmm^^bbb>r")
+  expect unwrapped(screen_after(keys, seed: 158)).contains("Price war: Murk -1, Tusk -1.")
 }
 
 test "the help fits on its page, and no move is made behind it" {
@@ -183,6 +195,10 @@ test "ten idle days end without a boat, and the marsh can be played again" {
   expect screen_after(idle).contains("You are 1460 short of a boat.")
   expect screen_after("{idle}a") == screen_after("")
   expect screen_after("{idle}n").contains("Day 1 of 10  8:00")
+}
+
+test "a long seed leaves room on the last page for the key that quits" {
+  expect screen_after("w".repeat(100), seed: 1799347620123456789).contains("q: quit")
 }
 
 test "a winner sees her boat and her accounts" {
@@ -334,7 +350,7 @@ fn page_lines(screen: Str) -> List<Text> {
 
 // Checks the figures that she plans by: the day, the prices, and the tolls on the ways out.
 fn check_board(screen: Str, played: Game) {
-  (day, text) = (played.marsh.time.minutes / 600, screen.words().list().join(" "))
+  (day, text) = (played.marsh.time.minutes / 600, unwrapped(screen))
   expect text.starts_with("Day {day + 1} of 10 ")
     and text.contains("Purse {played.purse} Boat 1500")
   expect text.contains("Costs 3 6 9")
