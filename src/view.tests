@@ -1,6 +1,8 @@
 // A Session runs the view with no terminal.
-import ./delta { Bridge, Island }
+import random { Rng }
+import ./delta { Bridge, Island, crossings }
 import ./game { Game, Move }
+import ./news
 import ./players { canny, heedless }
 
 const up = "\x1b[A"
@@ -253,6 +255,35 @@ test "a whole game can be won from the keyboard, and nothing is ever cut off" {
   }
 
   expect state.game.ending() == :boat
+}
+
+// She trades well enough to stay in funds, but often wanders off or starts a price war.
+fn rowdy_move(edit rng: Rng, played: Game) -> Move {
+  if rng.chance(0.3) and played.island.footbridge() is some(planks) { return :repair(planks) }
+  ways = crossings.filter(crossing => crossing.touches(played.island))
+  if rng.chance(0.3) { :cross(ways[rng.below(ways.size)]) } else { canny.next_move(played) }
+}
+
+test "however busy the hour, the board tells all that happened" (seed: Int) {
+  var first_morning = Game.new(seed)
+  first_morning.play(:cross(:causeway(:west)))
+  first_morning.play(:repair(:west))
+
+  var state = App.new(seed), rng = random.stream(seed, 2)
+  while state.game.marsh.time.day() < 4 {
+    state.play(rowdy_move(edit rng, state.game))
+
+    // The busiest hours are rare, so tell each as if it also brought the dawn, washed out some
+    // planks and started every price war.
+    state.marsh_news = news.of_marsh(first_morning, state.game)
+    expect unwrapped(type_into(edit state, "")).contains("{state.message} {state.marsh_news}")
+  }
+}
+
+test "whatever the seed, the last page shows it and every key" (seed: Int) {
+  screen = screen_after("w".repeat(100), seed: seed)
+  expect ["{seed}", "n: ", "a: ", "t: ", "q: quit"].all(text => screen.contains(text))
+  expect not screen.contains("…")
 }
 
 // Reads a troll's sign off the chart, where it's just under his name, as in "▲12".
