@@ -30,4 +30,5 @@ None.
 - An odd job takes an hour and pays 2 coins in advance, so she's never stranded. One that wins her the boat does so on the day that she starts it, even in the last hour of day 10.
 - She wins the moment that her purse holds 1,500 coins, wherever she is. Unsold cheese counts for nothing.
 - The seed chooses the trolls' tempers, the markets' order and the villagers' errands. The map is always the same.
+- The hour's news is never cut off. If it needs the last row, the list of keys gives way.
 - Games aren't saved, so q asks first once the clock has started.

@@ -118,7 +118,7 @@ pub fn ending(played: Game, how: Ending, seed: Int) {
     )
   }
 
-  page(title, "n: new marsh   a: this marsh ({seed}) again   t: takings   q: quit", () => {
+  page(title, "n: new marsh   a: marsh {seed} again   t: takings   q: quit", () => {
     for line in picture { ui.label(line, style: Style { color: :cyan }) }
     ui.label("")
     ui.text(story, style: strong)

@@ -86,18 +86,22 @@ fn board(state: App) {
   })
 
   panels.ways_out(state.game)
-  ui.column(height: :fill, () => ui.styled_text([
+  ui.styled_text([
     Run {
       text: "{state.message} ",
       style: Style { color: if state.is_refusal { :red } else { :green } },
     },
     Run { text: state.marsh_news, style: Style { color: :cyan } },
-  ]))
+  ])
 
-  ui.label(
-    "arrows cross  b/B buy  c/s/m sell  w wait  o odd job  t trolls  ? help  q quit",
-    style: panels.muted,
-  )
+  // The keys get what room is left, since a busy hour's news can need the last row.
+  ui.with_size((_, rows) => if rows > 0 {
+    ui.spacer()
+    ui.label(
+      "arrows cross  b/B buy  c/s/m sell  w wait  o odd job  t trolls  ? help  q quit",
+      style: panels.muted,
+    )
+  })
 }
 
 fn handle_moves(edit state: App) {

@@ -149,6 +149,11 @@ test "a busy hour's news is told to its end" {
   expect unwrapped(screen_after(keys, seed: 158)).contains("Price war: Murk -1, Tusk -1.")
 }
 
+test "the keys are on the last row whenever the news leaves it free" {
+  screen = screen_after(each("", "{right}w", "{right}r" + "w".repeat(10)))
+  expect screen.lines()[23].starts_with("arrows cross")
+}
+
 test "the help fits on its page, and no move is made behind it" {
   expect screen_after("?").contains("wait for the hour to change")
     and not screen_after("?").contains("…")
