@@ -19,6 +19,14 @@ test "q quits, and the terminal is put back" {
   expect Stdout.out.contains("You pay Grub")
 }
 
+test "--seed chooses the marsh" {
+  run_as_written()
+  Env.arguments = ["--seed", "31416"]
+  Stdin.after(1s, "\r" + "w".repeat(100))
+  Stdin.after(2s, "q")
+  expect main() == 0 and Stdout.out.contains("31416")
+}
+
 test "Ctrl-C isn't a success" {
   run_as_written()
   Stdin.after(1s, "\x03")

@@ -204,6 +204,16 @@ test "ten idle days end without a boat, and the marsh can be played again" {
   expect screen_after("{idle}n").contains("Day 1 of 10  8:00")
 }
 
+test "a plays the same marsh again, and n draws another" {
+  idle = "w".repeat(100)
+  expect screen_after("{idle}awww", seed: 7) == screen_after("www", seed: 7)
+
+  // No random seed is negative.
+  var state = App.new(-7)
+  screen = type_into(edit state, "{idle}nwww")
+  expect state.seed >= 0 and screen == screen_after("www", seed: state.seed)
+}
+
 test "a long seed leaves room on the last page for the key that quits" {
   expect screen_after("w".repeat(100), seed: 1799347620123456789).contains("q: quit")
 }
@@ -384,7 +394,33 @@ fn page_lines(screen: Str) -> List<Text> {
   screen.lines().map(line => line.words().filter(word => word != "│").join(" "))
 }
 
-// Checks the figures that she plans by: the day, the prices, and the tolls on the ways out.
+// Reads the chart just above (-1) or below (1) an island's name.
+fn beside_name(screen: Str, island: Island, offset: Int) -> Text {
+  lines = screen.lines().map(line => line.char_list())
+  (row, column) = (2 + 6 * island.row, 20 * island.column)
+  (name, marks) = (lines[row][column..column + 13], lines[row + offset][column..column + 13])
+  expect name.map(mark => "{mark}").join("").contains(island.title)
+  marks.map(mark => "{mark}").join("")
+}
+
+// Checks where the chart puts her and the market, and what's said of the markets and her pack.
+fn check_whereabouts(screen: Str, played: Game) {
+  (day, calendar) = (played.marsh.time.minutes / 600, played.market.calendar)
+  for island in Island.all {
+    expect beside_name(screen, island, 1).contains("@ you") == (island == played.island)
+    expect beside_name(screen, island, -1).contains("MARKET") == (island == calendar[day])
+  }
+
+  expect screen.contains("Market today: {calendar[day].title}")
+  if day < 9 {
+    expect screen.contains("tomorrow: {calendar[day + 1].title}")
+  }
+
+  wheels = Cheese.all.map(cheese => "{played.pack.count(wheel => wheel == cheese)}")
+  expect unwrapped(screen).contains("Pack {played.pack.size}/8 {wheels.join(" ")} ")
+}
+
+// Checks the figures that she plans by: the day, the prices, and what each way out costs.
 fn check_board(screen: Str, played: Game) {
   (day, text) = (played.marsh.time.minutes / 600, unwrapped(screen))
   expect text.starts_with("Day {day + 1} of 10 ")
@@ -401,8 +437,14 @@ fn check_board(screen: Str, played: Game) {
     }
   }
 
-  if played.island.footbridge() is some(planks) and not played.marsh.is_standing(planks) {
-    expect text.contains("r: 15 coins and 60 min.")
+  for (way, minutes) in [("'s bridge", 20), (" ford", 40), (" footbridge", 40), (" causeway", 60)] {
+    rows = page_lines(screen)[16..21].filter(line => line.contains(" min "))
+    expect rows.all(line => line.contains(way) == line.contains("{way} {minutes} min"))
+  }
+
+  if played.island.footbridge() is some(planks) {
+    hours = played.marsh.hours_left(planks)
+    expect text.contains(if hours == 0 { "r: 15 coins and 60 min." } else { "Lasts {hours} hour" })
   }
 }
 
@@ -411,6 +453,7 @@ test "all game long, a key makes just its one move, and the board's figures are 
   var state = App.new(2), twin = Game.new(2), screen = type_into(edit state, "")
   while not twin.is_over() {
     check_board(screen, twin)
+    check_whereabouts(screen, twin)
 
     // Neither player passes the time once she's rich, so try that on the side.
     var idler = copy state
@@ -438,6 +481,11 @@ test "after a whole game, the takings and the accounts show where every coin wen
   expect accounts.has("Tolls -{played.spent_on_tolls}")
   expect accounts.has("Timber -{played.spent_on_timber}")
   expect accounts.has("Purse {played.purse}")
+  most = played.marsh.trolls.map(keeper => keeper.from_peddler).max() else panic("there are trolls")
+  expect Bridge.all.any(bridge => {
+    played.marsh.troll(bridge).from_peddler == most
+      and accounts.has("{bridge.troll} did best out of you, with {most} in tolls.")
+  })
 
   takings = page_lines(type_into(edit state, "t"))
   expect takings.has("Paid {played.spent_on_tolls} {played.marsh.paid_by_villagers}")
