@@ -28,7 +28,8 @@ It needs a UTF-8 terminal of at least 80 by 24. Time passes only when you move, 
 - **Every coin of your tolls goes to the troll whose bridge you crossed,** and to no other. Cheese and timber put nothing in any troll's takings.
 - **So does every coin of the villagers'.** As the hour ends, each troll gets his posted toll for each time that a villager's route crosses his bridge, and nothing else from them. Finding those routes is only tested.
 - **Your purse is what you started with, plus your earnings, less your spending,** and no move overdraws it. A wheel costs its dairy's price, timber costs 15, an odd job pays 2, and a sale pays the going price and takes that wheel from your pack. Working out the going price is only tested.
-- **A move is refused just when it should be:** the game is over, you can't pay, you aren't at the right place, the way is closed or the planks already stand, or your pack is too full or lacks that cheese. When the tide is low and how long planks stand are only tested. A move that's refused changes nothing in the game.
+- **A move is refused just when it should be:** the game is over, you can't pay, you aren't at the right place, the way is closed or the planks already stand, or your pack is too full or lacks that cheese. When the tide is low is only tested. A move that's refused changes nothing in the game.
+- **A repair raises that footbridge and no other,** and it stands for exactly ten changes of the hour.
 - **You win just when your purse holds 1,500 coins or more,** and otherwise lose just when ten days have passed. A win counts for the day on which you began the winning move. Each move takes the time that NOTES.md gives it.
 
 The proofs are about the rules, and stop short of the keys and the screen. They cover moves that finish: that none crashes or hangs is only tested. Overflow, and the lookups that find a villager's route, are checked at run time.

@@ -106,6 +106,19 @@ pub fn Game.play(edit self, move: Move) {
       }
   }
 
+  // Her timber raises the footbridge that she repairs, and no other. It stands for ten bells,
+  // whatever she does meanwhile.
+  claim every planks: Footbridge {
+    bells = @marsh.time.minutes / 60 - (old @marsh).time.minutes / 60
+    left = if succeeds and move == :repair(planks) {
+      10
+    } else {
+      max((old @marsh).hours_left(planks) - bells, 0)
+    }
+
+    @marsh.hours_left(planks) == left and @marsh.is_standing(planks) == (left > 0)
+  }
+
   // A troll sees her just where and when she stands on one of his banks.
   claim if succeeds and move is :cross(_) {
     has_seen_her_go(old @marsh, @marsh, old @island, @island)
