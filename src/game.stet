@@ -96,6 +96,19 @@ pub fn Game.play(edit self, move: Move) {
     @wheels_of(cheese) == (old self).wheels_of(cheese) + bought - sold
   }
 
+  // A sale takes a coin off that cheese's price, on that island and day. Nothing else moves a
+  // price.
+  claim every day: Size {
+    every island: Island {
+      every cheese: Cheese {
+        was = (old @market).price(day, island, cheese)
+        is_sold_here = succeeds and move == :sell(cheese) and island == @island
+        @market.price(day, island, cheese)
+          == if is_sold_here and day == @marsh.time.minutes / 600 { max(was - 1, 1) } else { was }
+      }
+    }
+  }
+
   // A crossing takes her to its far bank, and each move takes the time that it should.
   claim if succeeds {
     @marsh.time.minutes == (old @marsh).time.minutes + duration(old self, move)
