@@ -116,7 +116,7 @@ pub fn Troll.see_peddler(edit self, bank: Island, time: Time) {
 pub fn Troll.revise(edit self, signs: Signs) {
   claim @from_peddler == old @from_peddler and @from_villagers == old @from_villagers
 
-  // Going round him never backfires.
+  // Going round him lowers his toll, if it can go any lower.
   claim if old @lesson is some(:she_slipped_by | :she_went_far_round) {
     @toll < old @toll or @toll == 1
   }
@@ -141,9 +141,14 @@ pub fn Troll.revise(edit self, signs: Signs) {
   // Only a price war takes his toll below the floor that she taught him, which wears down by a coin
   // in every fourth hour.
   claim if old @lesson is not none { @hunch == @toll }
-  claim if old @lesson is none and @reason is not :free_bridge | :undercut {
+  claim if old @lesson is none {
     wear = if old @hours_without_lesson % 4 == 3 { 1 } else { 0 }
-    @toll >= min(old @toll, @hunch) and @hunch == max(old @hunch - wear, 1)
+    worn = max(old @hunch - wear, 1)
+    if @reason is :free_bridge | :undercut {
+      @hunch == min(worn, @toll)
+    } else {
+      @toll >= min(old @toll, @hunch) and @hunch == worn
+    }
   }
 
   @hours_without_lesson = if @lesson is none {
