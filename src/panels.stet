@@ -45,13 +45,8 @@ fn line(take runs: List<Run>) { ui.styled_text(runs, wraps: false) }
 pub fn status(played: Game) {
   time = played.marsh.time
   ui.row(() => {
-    if time.is_past_last_day() {
-      ui.label("Dusk on the last day", style: strong)
-    } else {
-      ui.label("Day {time.day() + 1} of {market_days}  {time.clock_face()}  ", style: strong)
-      ui.label(tide(time), style: if time.is_low_water() { Style { color: :cyan } } else { muted })
-    }
-
+    ui.label("Day {time.day() + 1} of {market_days}  {time.clock_face()}  ", style: strong)
+    ui.label(tide(time), style: if time.is_low_water() { Style { color: :cyan } } else { muted })
     ui.spacer()
     ui.label("Purse {played.purse}", style: golden)
     ui.label("  Boat {boat_price}")
