@@ -1,7 +1,10 @@
 # Notes
 
 ## Open questions about the spec
-None.
+1. **Should she have to use a trick to win?** Today she needn't. A careful trader who spreads her custom over the trolls, pays what they post, and never fools one, wades or repairs, can win on day 9 or 10. A search found such a game on each of seeds 0 to 7. A dearer boat would also shut out simple players who do use the tricks, so the alternative is a new rule, such as trolls who copy a neighbor's rise.
+2. **Can a bluff leave her worse off?** Today it can, in two ways. A quick dodge replaces a long detour in the same hour: on seed 1, `→ ↓ ← ↑ w` leaves Grub at 2, and `→ ↓ ← ↑ f w` at 3. And the toll that he posts after a bluff becomes his floor, though she never paid it. The alternative is that the deeper cut counts, and that a bluff never raises a floor.
+3. **Should the board's times be exact?** Today "Lasts 1 hour" means until the next bell, which may be 20 minutes off, and on day 10 the board can say "Low water at 8:00 tomorrow". The alternative is to show the time that the planks wash out, and no tide after the last dusk.
+4. **Should a game be saved?** Today it isn't, so Ctrl-C or a closed terminal ends it without asking.
 
 ## Rules that must always hold
 1. A troll sets his toll only from crossings and signs that he has seen. He never knows my purse, my pack or my plans.
@@ -9,7 +12,7 @@ None.
 3. Every coin paid in toll, by me or by a villager, is in exactly one troll's takings. Coins spent on cheese or timber go to no troll.
 4. My purse changes only by what I earn and spend, and I never owe anything.
 5. A move that's refused costs me nothing, and no move counts once the game is over.
-6. I win by earning the boat's price within ten days. Outwitting the trolls can do that, and paying whatever they ask can't.
+6. I win by earning the boat's price within ten days. Outwitting the trolls can do that, and taking the quickest way whatever it costs can't (but see question 1).
 7. Whatever a troll took in the last two hours, he treats his trade as slow just when he took nothing, or less than half of what he took in the hour before. Half is exact, so 4 after 9 is slow, and 4 after 8 isn't.
 8. Slow trade alone never takes a toll below the floor that I have taught him.
 
@@ -20,7 +23,7 @@ None.
 - Low water lasts four hours, starts at 9:00 on the first day, and comes an hour later each day.
 - Tolls open at 3, and stay between 1 and 99. The chart shows her every sign, though a troll reads only those on his own banks.
 - After an hour in which she paid him, a troll adds 1, 2 or 3 by his temper, however often she crossed.
-- If he sees her on one bank and then on the other within three hours, and she hasn't paid him between, he cuts his toll: to two thirds if she took under an hour, and otherwise to half, rounded down either way. If she does both in one hour, the later one counts.
+- If he sees her on one bank and then on the other within three hours, and she hasn't paid him between, he cuts his toll: to two thirds if she took under an hour, and otherwise to half, rounded down either way. If she pays him or goes round him again in that hour, only the later one counts.
 - In other hours, growing takings add a coin unless a rival in sight is 2 or more cheaper. Slow trade (rule 7) takes one off, but not below what she has taught him that she'll pay. That floor drops by a coin for every four hours that she leaves him alone.
 - In those hours, a troll beside a standing footbridge cuts 2 instead, and marks his sign. A troll with slow trade who sees a marked sign 3 or more below his own cuts 1, and marks his too. Both ignore the floor.
 - Villagers travel every hour by the cheapest way in tolls and time, or stay at home if it's too dear. They use footbridges but not fords, and pay as the hour ends.
