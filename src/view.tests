@@ -119,6 +119,54 @@ test "a troll with slow trade joins the price war that he can see" {
     and screen.contains("toll 3!  \"Two can play at cutting prices.\"")
 }
 
+// Returns a troll's last toll, his toll and his floor after these keys.
+fn tolls_and_floor(seed: Int, bridge: Bridge, keys: Str) -> (Int, Int, Int) {
+  var state = App.new(seed)
+  _ = type_into(edit state, keys)
+  keeper = state.game.marsh.troll(bridge)
+  (keeper.last_toll, keeper.toll, keeper.hunch)
+}
+
+test "walking over her new planks doesn't put off the price war" {
+  keys = with_arrows(">wrpw")
+  screen = screen_after(keys, seed: 4)
+  expect screen.starts_with("Day 1 of 10  11:00") and tolls_and_floor(4, :snag, keys) == (3, 1, 1)
+  expect sign_on_chart(screen, :snag) == "!1"
+  expect screen.contains("toll 1!  \"Who mended that blasted plank?\"")
+  expect screen.contains("Price war: Snag -2.") and not screen.contains("Fooled")
+}
+
+test "a bluff counts if it cuts as deep as the price war would" {
+  keys = with_arrows(">wrpw")
+  screen = screen_after(keys)
+  expect tolls_and_floor(1, :snag, keys) == (4, 2, 1) and sign_on_chart(screen, :snag) == "▼2"
+  expect screen.contains("toll 2▼  \"Slipped past me, did she?\"")
+  expect screen.contains("Fooled: Snag -2.") and not screen.contains("Price war")
+}
+
+test "a quick dodge doesn't wipe out a long detour" {
+  keys = with_arrows(">v<^fw")
+  screen = screen_after(keys)
+  expect screen.starts_with("Day 1 of 10  11:00") and tolls_and_floor(1, :grub, keys) == (5, 2, 2)
+  expect screen.contains("Grub's bridge   20 min  toll 2▼  \"All that way, just to spite me!\"")
+  expect unwrapped(screen).contains("Fooled: Grub -3, Ogden -3.")
+}
+
+test "a troll doesn't hold out for a toll that she never paid" {
+  expect tolls_and_floor(2, :grub, "wfw") == (4, 2, 1)
+  expect tolls_and_floor(2, :grub, "wfww") == (2, 1, 1)
+  screen = screen_after("wfww", seed: 2)
+  expect screen.starts_with("Day 1 of 10  11:00")
+  expect screen.contains("Grub's bridge   20 min  toll 1▼  \"Bit quiet. Try a coin less.\"")
+}
+
+test "a floor wears down four hours after she paid, though she has bluffed since" {
+  expect tolls_and_floor(2, :grub, "{right}w") == (3, 6, 6)
+  expect tolls_and_floor(2, :grub, "{right}wwwfw") == (6, 4, 4)
+  expect tolls_and_floor(2, :grub, "{right}wwwfww") == (4, 3, 3)
+  expect screen_after("{right}wwwfww", seed: 2).starts_with("Day 1 of 10  13:00")
+}
+
 test "a small window asks for more room, and takes no moves that she can't see" {
   var state = App.new(1)
   expect type_into(edit state, right, each((79, 24), (80, 23))).contains("Enlarge")
