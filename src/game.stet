@@ -152,6 +152,14 @@ pub fn Game.play(edit self, move: Move) {
     @marsh.troll(bridge).toll == min(keeper.toll + keeper.temper.greed, 99)
   }
 
+  // A troll's floor rises only at the end of an hour in which she paid him.
+  claim every bridge: Bridge {
+    was = (old @marsh).troll(bridge)
+    @marsh.troll(bridge).hunch <= was.hunch
+      or was.lesson == :she_paid
+      or move == :cross(:bridge(bridge))
+  }
+
   // No troll learns anything from her trading.
   claim if move is :buy | :sell(_) { identical(@marsh, old @marsh) }
 

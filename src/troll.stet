@@ -68,6 +68,8 @@ pub type Troll {
   takings_this_hour: Size = 0,
   takings_last_hour: Size = 0,
 }
+  // Only paying him raises his floor.
+  claim every method { @hunch <= old @hunch or old @lesson == :she_paid }
 
 pub fn Troll.new(temper: Temper) -> Troll { Troll { temper } }
 
@@ -262,4 +264,38 @@ pub spec fn has_revised_once(was: Troll, now: Troll, signs: Signs) -> Bool {
 
   now.takings_last_hour - was.takings_this_hour == now.takings() - was.takings()
     and now.without_sightings() == at_bell.revised(signs).without_sightings()
+}
+
+// All that can happen to him between two bells.
+pub type Event = sees(Sighting) | collects(Payer)
+
+// One troll sees her arrive, and his twin makes nothing of how she got there. Whatever else happens
+// to them before the bell, neither the first's toll nor his floor is then higher than his twin's.
+pub fn bluffs_never_backfire(
+  keeper: Troll,
+  arrival: Sighting,
+  rest_of_hour: [Event],
+  signs: Signs,
+) -> Bool {
+  claim result
+
+  var fooled = keeper
+  fooled.see_peddler(arrival.bank, arrival.time)
+  var twin = Troll { ..keeper, last_sighting: arrival }
+  for event in rest_of_hour {
+    match event {
+      :sees(sighting) => {
+        fooled.see_peddler(sighting.bank, sighting.time)
+        twin.see_peddler(sighting.bank, sighting.time)
+      }
+      :collects(payer) => {
+        _ = fooled.collect(payer)
+        _ = twin.collect(payer)
+      }
+    }
+  }
+
+  fooled.revise(signs)
+  twin.revise(signs)
+  fooled.toll <= twin.toll and fooled.hunch <= twin.hunch
 }

@@ -98,3 +98,26 @@ test "he joins a price war if his trade is slow and the cut is deep" {
   keeper.revise(Signs { lowest_toll: cut_price, lowest_cut_price: cut_price })
   expect keeper.is_at_war() == joins and keeper.toll == if joins { 11 } else { 12 }
 }
+
+// An hour in which she doesn't pay him. She may go round him, and take that many minutes.
+data UnpaidHour { detour: u8?, has_villager: Bool, signs: Signs }
+
+test "whatever she does but pay, his floor wears down every fourth hour" (
+  toll: Toll,
+  hours: [UnpaidHour; 12],
+) {
+  var keeper = asking(toll)
+  _ = keeper.collect(:peddler)
+  keeper.revise(dear_rivals)
+  for at, hour in hours {
+    worn = max(keeper.hunch - (if at % 4 == 3 { 1 } else { 0 }), 1)
+    if hour.detour is some(minutes) {
+      keeper.last_sighting = Sighting { bank: :curdle, time: Time {} }
+      keeper.see_peddler(:highmoot, Time { minutes })
+    }
+
+    if hour.has_villager { _ = keeper.collect(:villager) }
+    keeper.revise(hour.signs)
+    expect keeper.hunch == min(worn, keeper.toll)
+  }
+}
