@@ -2,9 +2,8 @@
 
 ## Open questions about the spec
 1. **Should she have to use a trick to win?** Today she needn't. A careful trader who spreads her custom over the trolls, pays what they post, and never fools one, wades or repairs, can win on day 9 or 10. A search found such a game on each of seeds 0 to 7. A dearer boat would also shut out simple players who do use the tricks, so the alternative is a new rule, such as trolls who copy a neighbor's rise.
-2. **Can a bluff leave her worse off?** Today it can, in two ways. A quick dodge replaces a long detour in the same hour: on seed 1, `→ ↓ ← ↑ w` leaves Grub at 2, and `→ ↓ ← ↑ f w` at 3. And the toll that he posts after a bluff becomes his floor, though she never paid it. The alternative is that the deeper cut counts, and that a bluff never raises a floor.
-3. **Should the board's times be exact?** Today "Lasts 1 hour" means until the next bell, which may be 20 minutes off, and on day 10 the board can say "Low water at 8:00 tomorrow". The alternative is to show the time that the planks wash out, and no tide after the last dusk.
-4. **Should a game be saved?** Today it isn't, so Ctrl-C or a closed terminal ends it without asking.
+2. **Should the board's times be exact?** Today "Lasts 1 hour" means until the next bell, which may be 20 minutes off, and on day 10 the board can say "Low water at 8:00 tomorrow". The alternative is to show the time that the planks wash out, and no tide after the last dusk.
+3. **Should a game be saved?** Today it isn't, so Ctrl-C or a closed terminal ends it without asking.
 
 ## Rules that must always hold
 1. A troll sets his toll only from crossings and signs that he has seen. He never knows my purse, my pack or my plans.
@@ -15,6 +14,8 @@
 6. I win by earning the boat's price within ten days. Outwitting the trolls can do that, and taking the quickest way whatever it costs can't (but see question 1).
 7. Whatever a troll took in the last two hours, he treats his trade as slow just when he took nothing, or less than half of what he took in the hour before. Half is exact, so 4 after 9 is slow, and 4 after 8 isn't.
 8. Slow trade alone never takes a toll below the floor that I have taught him.
+9. When the hour changes after I go round a troll, neither his toll nor his floor is higher than it would have been had he not seen that detour.
+10. Only paying a troll raises his floor.
 
 ## Other rules
 - A day runs from 8:00 to 18:00. A move that runs past dusk ends the next morning.
@@ -22,9 +23,11 @@
 - A bridge takes 20 minutes, a ford or a footbridge 40, and a causeway 60. Tolls, tides and planks count as they are when she sets out.
 - Low water lasts four hours, starts at 9:00 on the first day, and comes an hour later each day.
 - Tolls open at 3, and stay between 1 and 99. The chart shows her every sign, though a troll reads only those on his own banks.
-- After an hour in which she paid him, a troll adds 1, 2 or 3 by his temper, however often she crossed.
-- If he sees her on one bank and then on the other within three hours, and she hasn't paid him between, he cuts his toll: to two thirds if she took under an hour, and otherwise to half, rounded down either way. If she pays him or goes round him again in that hour, only the later one counts.
-- In other hours, growing takings add a coin unless a rival in sight is 2 or more cheaper. Slow trade (rule 7) takes one off, but not below what she has taught him that she'll pay. That floor drops by a coin for every four hours that she leaves him alone.
+- After an hour in which she paid him, a troll adds 1, 2 or 3 by his temper, however often she crossed. That toll becomes his floor, which opens at 1.
+- If he sees her on one bank and then on the other within three hours, and she hasn't paid him between, he cuts his toll: to two thirds if she took under an hour, and otherwise to half, rounded down either way. Paying him later in that hour wipes out the bluff.
+- The deepest cut counts, and cuts never add up. After a long detour and a quick dodge in one hour, he goes by the long detour. If he would have posted less without the bluff, he acts as though he hadn't seen it: in his toll, his mark, his remark and the news. On a tie the bluff counts and his sign is unmarked, even where both cuts just stop at 1.
+- After a bluff, his floor is the lower of his new toll and what the floor would have been without the bluff.
+- In other hours, growing takings add a coin unless a rival in sight is 2 or more cheaper. Slow trade (rule 7) takes one off, but not below his floor. That floor drops by a coin every four hours, and only paying him restarts the four.
 - In those hours, a troll beside a standing footbridge cuts 2 instead, and marks his sign. A troll with slow trade who sees a marked sign 3 or more below his own cuts 1, and marks his too. Both ignore the floor.
 - Villagers travel every hour by the cheapest way in tolls and time, or stay at home if it's too dear. They use footbridges but not fords, and pay as the hour ends.
 - A repair costs 15 coins and an hour. The footbridge stands for ten changes of the hour, and bears her with at most two wheels.

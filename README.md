@@ -23,7 +23,10 @@ It needs a UTF-8 terminal of at least 80 by 24. Time passes only when you move, 
 - **A troll sees you just where and when you stand on one of his banks,** as you set out and as you arrive. He thinks that you went round him just when he sees you on one bank and then the other within three hours, unpaid. If a move starts and ends elsewhere, he can't tell it from your sitting still.
 - **A troll goes by what he sees.** He revises his toll once at each change of the hour, from his own takings and memories and the signs on his own two banks, and nothing else. That he heeds every one of those signs is only tested.
 - **A troll knows slow trade.** In an hour when you neither pay him nor go round him, and no footbridge stands beside him, he treats his trade as slow just when he took nothing, or less than exactly half of what he took in the hour before. He then takes a coin off, unless he's down to the floor that you taught him and sees no price war to join.
-- **Slow trade alone never takes a toll below that floor.** The floor is the toll that he posted after you last paid him or went round him, until time wears it down or a price war takes his toll below it.
+- **Slow trade alone never takes a toll below that floor.** The floor is the toll that he posted after you last paid him, until time wears it down, or a bluff or a price war takes his toll below it.
+- **Only paying a troll raises his floor,** or restarts the four hours in which it wears down by a coin.
+- **A bluff never backfires at the bell.** When the hour changes after you go round a troll, neither his toll nor his floor is higher than if he hadn't seen that detour, whatever else happened in the hour.
+- **The deepest cut counts, and cuts never add up.** A quick dodge leaves two thirds of his toll and a long detour half, rounded down but at least 1, and after both he goes by the long detour. If he would have posted less without the bluff, he's just as if he hadn't seen it. Paying him later in the hour wipes a bluff out.
 - **A posted toll holds until the hour changes.** A crossing costs exactly what was posted as you set out. While the game lasts, a troll lets you over just when you're on his bank and have that much.
 - **Every coin of your tolls goes to the troll whose bridge you crossed,** and to no other. Cheese and timber put nothing in any troll's takings.
 - **So does every coin of the villagers'.** As the hour ends, each troll gets his posted toll for each time that a villager's route crosses his bridge, and nothing else from them. Finding those routes is only tested.
@@ -35,7 +38,7 @@ It needs a UTF-8 terminal of at least 80 by 24. Time passes only when you move, 
 The proofs are about the rules, and stop short of the keys and the screen. They cover moves that finish: that none crashes or hangs is only tested. Overflow, and the lookups that find a villager's route, are checked at run time.
 
 ## What's only tested
-Besides the jobs named above: how far a toll moves for any other reason, how fast a floor wears down, and the order of the markets. Whole games are compared, move by move, with a plain version of the rules in src/model.tests. It shares the map, the seed's draws and the villagers' choice of route with the real game, and the routes have tests of their own.
+Besides the jobs named above: how far a toll moves for any other reason, and the order of the markets. Whole games are compared, move by move, with a plain version of the rules in src/model.tests. It shares the map, the seed's draws and the villagers' choice of route with the real game, and the routes have tests of their own.
 
 The keys and the screen are tested through whole games, including that the chart's signs and the list of ways out show the toll that you pay. So is the balance: on eight marshes, a simple player who uses detours, fords and repairs wins in the last three days, and one who takes the quickest way whatever it costs doesn't save half a boat. But a careful trader can win with no tricks, by spreading her custom over the trolls.
 

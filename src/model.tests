@@ -13,7 +13,7 @@ import ./villagers
 data Payment { hour: Int, coins: Int, is_hers: Bool }
 data Glimpse { minute: Int, island: Island }
 data Sale { day: Int, island: Island, cheese: Cheese }
-data Lesson { hour: Int, reason: Reason }
+data Detour { hour: Int, minutes: Int }
 
 data PlainTroll {
   temper: Temper,
@@ -21,9 +21,9 @@ data PlainTroll {
   floor: Int = 1,
   reason: Reason = :opening,
   payments: List<Payment> = [],
-  // Where he has seen her since she last paid him.
+  // Where he has seen her since she last paid him, and when she has gone round him.
   glimpses: List<Glimpse> = [],
-  lessons: List<Lesson> = [],
+  detours: List<Detour> = [],
 }
 
 data PlainGame {
@@ -61,21 +61,38 @@ fn PlainTroll.taken_from(self, is_hers: Bool) -> Int {
 fn PlainTroll.has_marked_sign(self) -> Bool { @reason is :free_bridge | :undercut }
 
 fn PlainTroll.revise(edit self, hour: Int, rivals: [PlainTroll], is_beside_planks: Bool) {
-  latest = @lessons.last()
-  if latest is some(lesson) and lesson.hour == hour {
-    @reason = lesson.reason
-    wanted = match lesson.reason {
-      :she_paid => @toll + 1 + Int(@temper)
-      :she_slipped_by => 2 * @toll / 3
-      else => @toll / 2
-    }
+  posted = @toll
+  @revise_without_bluffs(hour, rivals, is_beside_planks)
 
-    @toll = wanted.clamp(1, 99)
+  detours = @detours.filter(detour => detour.hour == hour)
+  longest = detours.map(detour => detour.minutes).max() else return
+  (reason, toll) = if longest < 60 {
+    (Reason.she_slipped_by, max(2 * posted / 3, 1))
+  } else {
+    (Reason.she_went_far_round, max(posted / 2, 1))
+  }
+
+  if @toll < toll { return }
+  @reason = reason
+  @toll = toll
+  @floor = min(@floor, toll)
+}
+
+fn PlainTroll.revise_without_bluffs(
+  edit self,
+  hour: Int,
+  rivals: [PlainTroll],
+  is_beside_planks: Bool,
+) {
+  last_paid = @payments.last_where(payment => payment.is_hers)?.hour else -1
+  if last_paid == hour {
+    @reason = :she_paid
+    @toll = min(@toll + 1 + Int(@temper), 99)
     @floor = @toll
     return
   }
 
-  if (hour - (latest?.hour else -1)) % 4 == 0 { @floor = max(@floor - 1, 1) }
+  if (hour - last_paid) % 4 == 0 { @floor = max(@floor - 1, 1) }
   (taken, before) = (@taken_in(hour), @taken_in(hour - 1))
   is_slow = taken == 0 or F64(taken) < F64(before) / 2.0
   sees_war = rivals.any(rival => rival.has_marked_sign() and rival.toll <= @toll - 3)
@@ -119,7 +136,7 @@ fn PlainGame.pay(edit self, bridge: Bridge, is_hers: Bool) {
   keeper.payments.push(Payment { hour, coins: keeper.toll, is_hers })
   if is_hers {
     keeper.glimpses.clear()
-    keeper.lessons.push(Lesson { hour, reason: :she_paid })
+    keeper.detours.clear()
   }
 }
 
@@ -130,14 +147,8 @@ fn PlainGame.be_seen(edit self) {
     if not is_bank(glimpse.island, :bridge(bridge)) { continue }
     edit keeper = @trolls[Int(bridge)]
     if keeper.glimpses.last() is some(last) and last.island != glimpse.island {
-      gap = glimpse.minute - last.minute
-      if gap < 60 {
-        keeper.lessons.push(Lesson { hour, reason: :she_slipped_by })
-      }
-
-      if 60 <= gap <= 180 {
-        keeper.lessons.push(Lesson { hour, reason: :she_went_far_round })
-      }
+      minutes = glimpse.minute - last.minute
+      if minutes <= 180 { keeper.detours.push(Detour { hour, minutes }) }
     }
 
     keeper.glimpses.push(glimpse)

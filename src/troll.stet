@@ -11,7 +11,7 @@ pub const opening_toll = 3
 const memory_minutes = 180
 const long_detour_minutes = 60
 
-// While she stays away, his hunch drops by a coin this often.
+// Until she pays him again, his hunch drops by a coin this often.
 const patience_hours = 4
 
 // He ignores a rival's cut price until it's this far below his own toll, so a war fades as it
@@ -61,13 +61,16 @@ pub type Troll {
   // What he thinks that the peddler will pay. Slow trade alone won't take his toll below it.
   pub readonly hunch: Toll = 1,
   pub readonly last_sighting: Sighting? = none,
-  // The last thing that she did about his bridge in this hour.
+  // What she has done about his bridge in this hour: paid, or else her longest way round. She can't
+  // pay and then get round him before the bell, since the two take at least an hour.
   pub readonly lesson: Reason? = none,
   // It starts again from 0 each time that his patience runs out.
-  hours_without_lesson: Size = 0,
+  hours_unpaid: Size = 0,
   takings_this_hour: Size = 0,
   takings_last_hour: Size = 0,
 }
+  claim @lesson is none | some(:she_paid | :she_slipped_by | :she_went_far_round)
+  claim @hunch <= @toll
   // Only paying him raises his floor.
   claim every method { @hunch <= old @hunch or old @lesson == :she_paid }
 
@@ -100,13 +103,13 @@ pub fn Troll.collect(edit self, payer: Payer) -> Toll {
 }
 
 // He sees the peddler on one of his banks. If she was just on the other, and hasn't paid since,
-// then she went round him.
+// then she went round him. Nothing cuts deeper than a long detour, so he keeps that one in mind.
 pub fn Troll.see_peddler(edit self, bank: Island, time: Time) {
   claim self == Troll { ..old self, lesson: @lesson, last_sighting: @last_sighting }
 
   if @last_sighting is some(last) and last.bank != bank {
     minutes = time.minutes - last.time.minutes
-    if minutes <= memory_minutes {
+    if minutes <= memory_minutes and @lesson != :she_went_far_round {
       @lesson = if minutes >= long_detour_minutes { :she_went_far_round } else { :she_slipped_by }
     }
   }
@@ -140,11 +143,16 @@ pub fn Troll.revise(edit self, signs: Signs) {
     }
   }
 
-  // Only a price war takes his toll below the floor that she taught him, which wears down by a coin
-  // in every fourth hour.
-  claim if old @lesson is not none { @hunch == @toll }
+  // Paying him sets his floor, which wears down by a coin in every fourth hour after that. If she
+  // leaves him alone, only a price war takes his toll below it.
+  claim if old @lesson == :she_paid {
+    @hunch == @toll and @hours_unpaid == 0
+  } else {
+    @hours_unpaid == (old @hours_unpaid + 1) % 4
+  }
+
   claim if old @lesson is none {
-    wear = if old @hours_without_lesson % 4 == 3 { 1 } else { 0 }
+    wear = if old @hours_unpaid % 4 == 3 { 1 } else { 0 }
     worn = max(old @hunch - wear, 1)
     if @reason is :free_bridge | :undercut {
       @hunch == min(worn, @toll)
@@ -153,19 +161,14 @@ pub fn Troll.revise(edit self, signs: Signs) {
     }
   }
 
-  @hours_without_lesson = if @lesson is none {
-    (@hours_without_lesson + 1) % patience_hours
-  } else {
-    0
-  }
+  is_paid = @lesson == :she_paid
+  @hours_unpaid = if is_paid { 0 } else { (@hours_unpaid + 1) % patience_hours }
+  if not is_paid and @hours_unpaid == 0 { @hunch = max(@hunch - 1, 1) }
 
-  if @lesson is none and @hours_without_lesson == 0 { @hunch = max(@hunch - 1, 1) }
-
-  @reason = @lesson else @reading_of_trade(signs)
+  @reason = @next_reason(signs)
   @last_toll = @toll
-  @toll = @wanted_toll().clamp(1, max_toll)
-  if @lesson is not none { @hunch = @toll }
-  if @is_at_war() { @hunch = min(@hunch, @toll) }
+  @toll = @toll_for(@reason)
+  @hunch = if is_paid { @toll } else { min(@hunch, @toll) }
 
   @lesson = none
   @takings_last_hour = @takings_this_hour
@@ -175,6 +178,13 @@ pub fn Troll.revise(edit self, signs: Signs) {
 pub fn Troll.revised(take self, signs: Signs) -> Troll {
   @revise(signs)
   self
+}
+
+// Cuts never add up: he ignores a bluff if he would post less without it.
+fn Troll.next_reason(self, signs: Signs) -> Reason {
+  trade = @reading_of_trade(signs)
+  lesson = @lesson else return trade
+  if lesson == :she_paid or @toll_for(lesson) <= @toll_for(trade) { lesson } else { trade }
 }
 
 fn Troll.reading_of_trade(self, signs: Signs) -> Reason {
@@ -189,8 +199,8 @@ fn Troll.reading_of_trade(self, signs: Signs) -> Reason {
   if is_growing and @toll <= signs.lowest_toll + 1 { :brisk_trade } else { :steady }
 }
 
-fn Troll.wanted_toll(self) -> Int {
-  match @reason {
+fn Troll.toll_for(self, reason: Reason) -> Toll {
+  wanted = match reason {
     :she_paid => @toll + @temper.greed
     :she_slipped_by => @toll * 2 / 3
     :she_went_far_round => @toll / 2
@@ -200,6 +210,8 @@ fn Troll.wanted_toll(self) -> Int {
     :slow_trade => @toll - 1
     :opening | :holding_out | :steady => @toll
   }
+
+  wanted.clamp(1, max_toll)
 }
 
 // He hasn't lost track of a peddler who's on one of his banks.
@@ -217,21 +229,16 @@ pub spec fn has_seen(
 ) -> Bool {
   is_paid = now.from_peddler > was.from_peddler
   earlier = if is_paid { none } else { departure else was.last_sighting }
+  so_far: Reason? = if is_new_hour { none } else if is_paid { :she_paid } else { was.lesson }
   now.last_sighting == (arrival else earlier)
     and if earlier is some(start)
         and arrival is some(end)
         and start.bank != end.bank
         and end.time.minutes - start.time.minutes <= 180 {
-          now.lesson
-            == if end.time.minutes - start.time.minutes < 60 {
-              :she_slipped_by
-            } else {
-              :she_went_far_round
-            }
-        } else if is_new_hour {
-          now.lesson is none
+          is_far = end.time.minutes - start.time.minutes >= 60 or so_far == :she_went_far_round
+          now.lesson == if is_far { :she_went_far_round } else { :she_slipped_by }
         } else {
-          now.lesson == if is_paid { :she_paid } else { was.lesson }
+          now.lesson == so_far
         }
 }
 
@@ -266,6 +273,21 @@ pub spec fn has_revised_once(was: Troll, now: Troll, signs: Signs) -> Bool {
     and now.without_sightings() == at_bell.revised(signs).without_sightings()
 }
 
+// If he would have posted less without her bluff, he's just as if he hadn't seen it. Otherwise he
+// posts the bluff's toll and says why, and his floor comes down to that toll if it would be above.
+pub proof fn deepest_cut_counts(keeper: Troll, bluff: Reason, signs: Signs) {
+  require keeper.lesson == bluff and bluff is :she_slipped_by | :she_went_far_round
+
+  spec unfooled = Troll { ..keeper, lesson: none }.revised(signs)
+  spec toll = max(if bluff is :she_slipped_by { keeper.toll * 2 / 3 } else { keeper.toll / 2 }, 1)
+  claim keeper.revised(signs)
+    == if unfooled.toll < toll {
+      unfooled
+    } else {
+      Troll { ..unfooled, toll, reason: bluff, hunch: min(toll, unfooled.hunch) }
+    }
+}
+
 // All that can happen to him between two bells.
 pub type Event = sees(Sighting) | collects(Payer)
 
@@ -283,6 +305,12 @@ pub fn bluffs_never_backfire(
   fooled.see_peddler(arrival.bank, arrival.time)
   var twin = Troll { ..keeper, last_sighting: arrival }
   for event in rest_of_hour {
+    // They differ only in that the first may have seen the longer way round.
+    invariant fooled == Troll { ..twin, lesson: fooled.lesson }
+    invariant fooled.lesson == twin.lesson
+      or fooled.lesson == :she_went_far_round
+      or (fooled.lesson == :she_slipped_by and twin.lesson != :she_went_far_round)
+
     match event {
       :sees(sighting) => {
         fooled.see_peddler(sighting.bank, sighting.time)

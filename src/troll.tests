@@ -32,6 +32,27 @@ test "a toll that's cut to two thirds or to half is rounded down" {
   expect toll_after_going_round(40, toll: 7) == 4 and toll_after_going_round(60, toll: 7) == 3
 }
 
+test "of two detours in an hour the deeper cut counts, and paying after them wipes out both" {
+  (first, second, expected) = each((60, 40, 6), (40, 60, 6), (40, 40, 8))
+  var keeper = asking(12)
+  keeper.see_peddler(:curdle, Time {})
+  keeper.see_peddler(:highmoot, Time { minutes: first })
+  keeper.see_peddler(:curdle, Time { minutes: first + second })
+  expect keeper.revised(dear_rivals).toll == expected
+  _ = keeper.collect(:peddler)
+  expect keeper.revised(dear_rivals).toll == 14
+}
+
+test "beside a free bridge, a dodge counts unless he would post less without it" {
+  (toll, expected, is_at_war) =
+    each((12, 8, false), (4, 2, false), (3, 1, true), (2, 1, false), (1, 1, false))
+  var keeper = asking(toll)
+  keeper.see_peddler(:highmoot, Time {})
+  keeper.see_peddler(:mouldwarp, Time { minutes: 40 })
+  keeper.revise(Signs { lowest_toll: 20, is_beside_free_bridge: true })
+  expect keeper.toll == expected and keeper.is_at_war() == is_at_war
+}
+
 test "standing on his bank teaches him nothing" {
   var keeper = asking(12)
   keeper.see_peddler(:curdle, Time {})

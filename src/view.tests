@@ -230,7 +230,7 @@ test "no move is made behind the takings, the question about quitting or the end
 }
 
 test "selling a packful stops at the wheel that wins the boat" {
-  var played = Game.new(1)
+  var played = Game.new(2)
   loop {
     move = canny.next_move(played)
     var next = copy played
@@ -239,7 +239,7 @@ test "selling a packful stops at the wheel that wins the boat" {
     played = next
   }
 
-  var state = App { seed: 1, game: copy played }
+  var state = App { seed: 2, game: copy played }
   expect played.pack.size > 1
   _ = type_into(edit state, "{selling_keys(played.pack[0]).1}")
   expect state.game.ending() == :boat and state.game.pack.size == played.pack.size - 1
@@ -284,11 +284,12 @@ test "an odd job in the last hour wins on the tenth day, though it would end at 
 }
 
 test "an odd job in the last hour of the eighth day wins on the eighth day" {
-  var played = Game.new(2)
-  while played.purse < 1498 { played.play(canny.next_move(played)) }
+  var played = Game.new(1)
+  while played.purse < 1492 { played.play(canny.next_move(played)) }
+  while played.purse < 1498 { played.play(:odd_job) }
   while played.marsh.time.hour() < 79 { played.play(:wait) }
 
-  var state = App { seed: 2, game: played }
+  var state = App { seed: 1, game: played }
   expect type_into(edit state, "").starts_with("Day 8 of 10  17:00")
   expect type_into(edit state, "o").contains("You push off on day 8,")
 }
