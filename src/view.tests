@@ -66,6 +66,36 @@ test "r repairs a footbridge, and p takes its planks" {
   expect island_after("{right}rp") == :mouldwarp
 }
 
+// Returns what the board says of the footbridge, after its price.
+fn planks_note(screen: Str) -> Text {
+  line = screen.lines().first_where(line => line.starts_with("p ")) else panic("it's a way out")
+  (line.cut_text(" free ").1 else panic("it's free")).trim()
+}
+
+test "the board gives the time at which her planks wash out" {
+  (keys, now, note) = each(
+    (">>r", "Day 1 of 10  9:40", "Bears 2 wheels till 9:00 tomorrow."),
+    (">>rooooooooo", "Day 2 of 10  8:40", "Bears 2 wheels till 9:00."),
+    (">>rooooooooow", "Day 2 of 10  9:00", "Ruined. r: 15 coins and 60 min."),
+    ("w>>r", "Day 1 of 10  10:40", "Bears 2 wheels till 10:00 tomorrow."),
+    (">wwwwwwwwwr", "Day 2 of 10  8:00", "Bears 2 wheels till 8:00 tomorrow."),
+  )
+
+  screen = screen_after(with_arrows(keys))
+  expect screen.starts_with(now) and planks_note(screen) == note
+}
+
+test "on the last day, new planks stand till dusk" {
+  screen = screen_after("w".repeat(90) + "{right}r")
+  expect screen.starts_with("Day 10 of 10  9:20  Low water until 11:00  ")
+  expect planks_note(screen) == "Bears 2 wheels till dusk."
+}
+
+test "after the last low water, the board offers no other" {
+  screen = screen_after("w".repeat(90) + "{right}rww")
+  expect screen.starts_with("Day 10 of 10  11:00  No more low water  ")
+}
+
 test "a small letter trades one wheel, and a capital trades all that it can" {
   expect screen_after("b").contains("Pack 1") and screen_after("B").contains("Pack 8")
   expect screen_after("Bc").contains("Pack 7") and screen_after("BC").contains("Pack 0")
