@@ -1,6 +1,6 @@
 // A Session runs the view with no terminal.
 import random { Rng }
-import ./delta { Bridge, Island, crossings }
+import ./delta { Bridge, Crossing, Island, crossings }
 import ./game { Game, Move }
 import ./news
 import ./players { canny, heedless }
@@ -94,6 +94,52 @@ test "on the last day, new planks stand till dusk" {
 test "after the last low water, the board offers no other" {
   screen = screen_after("w".repeat(90) + "{right}rww")
   expect screen.starts_with("Day 10 of 10  11:00  No more low water  ")
+}
+
+// Waits until this crossing opens or closes to her, and words that time as the board should.
+// Returns none if the game ends first.
+fn wait_for_change(played: Game, crossing: Crossing) -> Text? {
+  var later = copy played
+  while later.obstacle(crossing) == played.obstacle(crossing) {
+    later.play(:wait)
+    if later.is_over() { return none }
+  }
+
+  minutes = later.marsh.time.minutes
+  days_ahead = minutes / 600 - played.marsh.time.minutes / 600
+  "{8 + minutes % 600 / 60}:{(minutes % 60).zero_pad(2)}{["", " tomorrow"][days_ahead]}"
+}
+
+// In these two tests, her walk ends 0, 20 or 40 minutes past the hour, and odd jobs keep it so.
+test "at every moment of the game, the tide turns just when the board says" {
+  var state = App.new(1), screen = type_into(edit state, with_arrows(each("", ">", ">>")))
+  ford = state.game.island.ford() else panic("she's by a ford")
+  while not state.game.is_over() {
+    expected = if wait_for_change(state.game, ford) is some(time) {
+      "Low water {if state.game.obstacle(ford) is none { "until" } else { "at" }} {time}"
+    } else {
+      "No more low water"
+    }
+
+    expect screen.lines()[0].contains("  {expected}  ")
+    screen = type_into(edit state, "o")
+  }
+}
+
+test "whenever she lays planks, they wash out just when the board says" {
+  var idler = App.new(1)
+  _ = type_into(edit idler, with_arrows(each(">", ">v", ">vv")))
+  planks = idler.game.island.footbridge() else panic("she's by a footbridge")
+  while not idler.game.is_over() {
+    var state = copy idler, screen = type_into(edit state, "r")
+    while not state.game.is_over() and state.game.obstacle(:footbridge(planks)) is none {
+      time = wait_for_change(state.game, :footbridge(planks)) else "dusk"
+      expect planks_note(screen) == "Bears 2 wheels till {time}."
+      screen = type_into(edit state, "o")
+    }
+
+    idler.play(:odd_job)
+  }
 }
 
 test "a small letter trades one wheel, and a capital trades all that it can" {
