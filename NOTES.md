@@ -2,8 +2,7 @@
 
 ## Open questions about the spec
 1. **Should she have to use a trick to win?** Today she needn't. A careful trader who spreads her custom over the trolls, pays what they post, and never fools one, wades or repairs, can win on day 9 or 10. A search found such a game on each of seeds 0 to 7. A dearer boat would also shut out simple players who do use the tricks, so the alternative is a new rule, such as trolls who copy a neighbor's rise.
-2. **Should the board's times be exact?** Today "Lasts 1 hour" means until the next bell, which may be 20 minutes off, and on day 10 the board can say "Low water at 8:00 tomorrow". The alternative is to show the time that the planks wash out, and no tide after the last dusk.
-3. **Should a game be saved?** Today it isn't, so Ctrl-C or a closed terminal ends it without asking.
+2. **Should a game be saved?** Today it isn't, so Ctrl-C or a closed terminal ends it without asking.
 
 ## Rules that must always hold
 1. A troll sets his toll only from crossings and signs that he has seen. He never knows my purse, my pack or my plans.
@@ -16,6 +15,7 @@
 8. Slow trade alone never takes a toll below the floor that I have taught him.
 9. When the hour changes after I go round a troll, neither his toll nor his floor is higher than it would have been had he not seen that detour.
 10. Only paying a troll raises his floor.
+11. The times that the board gives for planks and tides are exact, and none is past the end of the game.
 
 ## Other rules
 - A day runs from 8:00 to 18:00. A move that runs past dusk ends the next morning.
@@ -31,6 +31,7 @@
 - In those hours, a troll beside a standing footbridge cuts 2 instead, and marks his sign. A troll with slow trade who sees a marked sign 3 or more below his own cuts 1, and marks his too. Both ignore the floor.
 - Villagers travel every hour by the cheapest way in tolls and time, or stay at home if it's too dear. They use footbridges but not fords, and pay as the hour ends.
 - A repair costs 15 coins and an hour. The footbridge stands for ten changes of the hour, and bears her with at most two wheels.
+- A standing footbridge's line says when it washes out, as in "Bears 2 wheels till 9:00." or "Bears 2 wheels till 10:00 tomorrow.", and is never cut off. For planks and tides alike, an ordinary dusk is "8:00 tomorrow". Planks that stand to the end of day 10 say "till dusk", and once the last low water is over the board says "No more low water".
 - She starts on Curdle with 40 coins, and her pack holds eight wheels. Trading takes no time, and dairies never run out.
 - Every island buys every cheese, for more the further it is from the dairy. The day's market pays half as much again, rounded down. Each sale takes a coin off that price until dawn, down to 1.
 - An odd job takes an hour and pays 2 coins in advance, so she's never stranded. One that wins her the boat does so on the day that she starts it, even in the last hour of day 10.

@@ -50,6 +50,11 @@ pub fn Marsh.hours_left(self, footbridge: Footbridge) -> Size {
 
 pub fn Marsh.is_standing(self, footbridge: Footbridge) -> Bool { @hours_left(footbridge) > 0 }
 
+// Returns when a standing footbridge will be a ruin again.
+pub fn Marsh.washout_time(self, footbridge: Footbridge) -> Time {
+  Time { minutes: @washed_out_at[Int(footbridge)] * 60 }
+}
+
 pub fn Marsh.open(edit self, footbridge: Footbridge) {
   @washed_out_at[Int(footbridge)] = @time.hour() + footbridge_hours
 }

@@ -55,8 +55,15 @@ pub fn status(played: Game) {
 
 fn tide(time: Time) -> Text {
   turn = time.turn_of_tide()
-  day = if turn.day() > time.day() { " tomorrow" } else { "" }
-  "Low water {if time.is_low_water() { "until" } else { "at" }} {turn.clock_face()}{day}"
+
+  // The water is high at the last dusk, so this never hides a ford that's open.
+  if turn.is_past_last_day() { return "No more low water" }
+  "Low water {if time.is_low_water() { "until" } else { "at" }} {coming_time(turn, now: time)}"
+}
+
+// Neither planks nor tides last beyond tomorrow.
+fn coming_time(time: Time, now: Time) -> Text {
+  "{time.clock_face()}{if time.day() > now.day() { " tomorrow" } else { "" }}"
 }
 
 pub fn prices(played: Game) {
@@ -128,12 +135,13 @@ fn note(played: Game, crossing: Crossing) -> Text {
       "Too deep."
     }
     :footbridge(planks) => {
-      hours = played.marsh.hours_left(planks)
-      if hours == 0 {
+      if not played.marsh.is_standing(planks) {
         return "Ruined. r: {timber_price} coins and {repair_minutes} min."
       }
 
-      "Bears {footbridge_load} wheels. Lasts {hours.with_noun("hour", "hours")}."
+      end = played.marsh.washout_time(planks)
+      till = if end.is_past_last_day() { "dusk" } else { coming_time(end, now: played.marsh.time) }
+      "Bears {footbridge_load} wheels till {till}."
     }
   }
 }

@@ -569,7 +569,9 @@ fn check_board(screen: Str, played: Game) {
 
   if played.island.footbridge() is some(planks) {
     hours = played.marsh.hours_left(planks)
-    expect text.contains(if hours == 0 { "r: 15 coins and 60 min." } else { "Lasts {hours} hour" })
+    end = played.marsh.time.hour() + hours
+    till = if end >= 100 { "dusk" } else { "{8 + end % 10}:00" }
+    expect text.contains(if hours == 0 { "r: 15 coins and 60 min." } else { "wheels till {till}" })
   }
 }
 
