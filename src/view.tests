@@ -66,6 +66,12 @@ test "r repairs a footbridge, and p takes its planks" {
   expect island_after("{right}rp") == :mouldwarp
 }
 
+test "p takes the planks from Eelpie" {
+  screen = screen_after("{down}rp")
+  expect island_after("{down}rp") == :midden and screen.starts_with("Day 1 of 10  10:40")
+  expect screen.contains("Purse 25 ") and screen.contains("You tiptoe over the planks.")
+}
+
 // Returns what the board says of the footbridge, after its price.
 fn planks_note(screen: Str) -> Text {
   line = screen.lines().first_where(line => line.starts_with("p ")) else panic("it's a way out")
@@ -148,6 +154,12 @@ test "a small letter trades one wheel, and a capital trades all that it can" {
   expect not screen_after("B").contains("full")
     and screen_after("BB").contains("Your pack is full.")
   expect screen_after("M").contains("You have no marbled to sell.")
+}
+
+test "S sells all of her smoked" {
+  screen = screen_after(with_arrows(">vv>BS"))
+  expect screen.contains("You sell 4 wheels of smoked for 18 coins.")
+  expect screen.contains("Purse 21 ") and screen.contains("Pack 0/8")
 }
 
 test "the prices show where she stands and what her next wheel fetches" {
