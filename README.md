@@ -32,6 +32,7 @@ It needs a UTF-8 terminal of at least 80 by 24. Time passes only when you move, 
 - **So does every coin of the villagers'.** As the hour ends, each troll gets his posted toll for each time that a villager's route crosses his bridge, and nothing else from them. Finding those routes is only tested.
 - **Your purse is what you started with, plus your earnings, less your spending,** and no move overdraws it. A wheel costs its dairy's price, timber costs 15, an odd job pays 2, and a sale pays the going price and takes that wheel from your pack. Each sale takes a coin off that price for the day, down to 1, and nothing else that you do moves a price. Working out the day's opening prices is only tested.
 - **A move is refused just when it should be:** the game is over, you can't pay, you aren't at the right place, the way is closed or the planks already stand, or your pack is too full or lacks that cheese. When the tide is low is only tested. A move that's refused changes nothing in the game.
+- **The interface refuses no move that the rules allow.** Once a key has chosen a single move, just that move is made. One that repeats goes on until the rules refuse it. Which move a key chooses, and what the repeats add up to, are only tested.
 - **A repair raises that footbridge and no other,** and it stands for exactly ten changes of the hour.
 - **You win just when your purse holds 1,500 coins or more,** and otherwise lose just when ten days have passed. A win counts for the day on which you began the winning move. Each move takes the time that NOTES.md gives it.
 

@@ -1,6 +1,7 @@
 // The state of the interface around a game.
-import ./delta { Crossing }
+import ./delta { Crossing, Footbridge }
 import ./game { Game, Move, Refusal }
+import ./marsh { is_bank }
 import ./news
 
 // A random seed is kept short, so that it's easy to pass to a friend.
@@ -35,6 +36,10 @@ pub fn App.play(edit self, move: Move, repeats: Bool = false) {
   claim if @is_refusal { identical(@game, old @game) }
   claim if (old @game).ending() is not none { @is_refusal }
 
+  // It refuses just what the rules do, and repeats a move until they refuse it.
+  claim @is_refusal == ((old @game).after(move) is none)
+  claim if repeats { @game.after(move) is none } else { has_tried(old self, self, move) }
+
   before = copy @game
   @game.play(move) catch refusal { return @refuse(refusal) }
   while repeats {
@@ -48,12 +53,22 @@ pub fn App.play(edit self, move: Move, repeats: Bool = false) {
 
 pub fn App.cross(edit self, crossing: Crossing?) {
   claim if @is_refusal { identical(@game, old @game) }
+  claim if crossing is some(chosen) {
+    has_tried(old self, self, :cross(chosen))
+  } else {
+    @is_refusal
+  }
 
   if crossing is some(chosen) { @play(:cross(chosen)) } else { @refuse(:not_from_here) }
 }
 
 pub fn App.repair(edit self) {
   claim if @is_refusal { identical(@game, old @game) }
+  claim every planks: Footbridge {
+    if is_bank((old @game).island, planks.beside.banks) {
+      has_tried(old self, self, :repair(planks))
+    }
+  }
 
   if @game.island.footbridge() is some(ruin) {
     @play(:repair(ruin))
@@ -65,4 +80,13 @@ pub fn App.repair(edit self) {
 fn App.refuse(edit self, refusal: Refusal) {
   @message = news.of_refusal(refusal)
   @is_refusal = true
+}
+
+// This move was made once if the rules allow it, and otherwise she was told that it's refused.
+spec fn has_tried(was: App, now: App, move: Move) -> Bool {
+  if was.game.after(move) is some(next) {
+    not now.is_refusal and identical(now.game, next)
+  } else {
+    now.is_refusal
+  }
 }

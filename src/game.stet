@@ -207,6 +207,12 @@ pub fn Game.play(edit self, move: Move) {
   }
 }
 
+// Returns the game after this move, or none if it's refused.
+pub fn Game.after(take self, move: Move) -> Game? {
+  @play(move) catch _ { return none }
+  self
+}
+
 // Returns what keeps the peddler from taking this crossing now.
 pub fn Game.obstacle(self, crossing: Crossing) -> Refusal? {
   if not crossing.touches(@island) { return :not_from_here }
