@@ -41,7 +41,7 @@ The proofs are about the rules, and stop short of the keys and the screen. They 
 ## What's only tested
 Besides the jobs named above: how far a toll moves for any other reason, and the order of the markets. Whole games are compared, move by move, with a plain version of the rules in src/model.tests. It shares the map, the seed's draws and the villagers' choice of route with the real game, and the routes have tests of their own.
 
-The keys and the screen are tested through whole games, including that the chart's signs and the list of ways out show the toll that you pay. The board's times for planks and tides are tested at every moment of the ten days, against when the way really opens or closes. The balance is tested too: on eight marshes, a simple player who uses detours, fords and repairs wins in the last three days, and one who takes the quickest way whatever it costs doesn't save half a boat. But a careful trader can win with no tricks, by spreading her custom over the trolls.
+The keys and the screen are tested through whole games, including that the chart's signs and the list of ways out show the toll that you pay. Each move's key is also pressed on every island with every possible load of cheese, and has to make the move that the help gives it. The board's times for planks and tides are tested at every moment of the ten days, against when the way really opens or closes. The balance is tested too: on eight marshes, a simple player who uses detours, fords and repairs wins in the last three days, and one who takes the quickest way whatever it costs doesn't save half a boat. But a careful trader can win with no tricks, by spreading her custom over the trolls.
 
 ## The code
 src/game.stet has the peddler's moves, src/marsh.stet the world around her, and src/troll.stet one troll's mind. src/view.stet has the layout and the keys. NOTES.md lists the rules.

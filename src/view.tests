@@ -1,9 +1,10 @@
 // A Session runs the view with no terminal.
 import random { Rng }
-import ./delta { Bridge, Crossing, Island, crossings }
+import ./delta { Bridge, Crossing, Footbridge, Ford, Island, crossings }
 import ./game { Game, Move }
 import ./news
 import ./players { canny, heedless }
+import ./villagers { cheapest_routes }
 
 const up = "\x1b[A"
 const down = "\x1b[B"
@@ -632,5 +633,112 @@ test "after a whole game, the takings and the accounts show where every coin wen
     keeper = played.marsh.troll(bridge)
     figures = "{keeper.toll} {keeper.from_peddler} {keeper.from_villagers}"
     expect takings.has("{bridge.troll} {keeper.temper.name} {figures}")
+  }
+}
+
+// Every key that the help gives a move, with ^, v, < and > for the arrows.
+const move_keys = "^v<>fprwobBcsmCSM"
+
+// The bridge or causeway to the island that's this far across and down the chart.
+fn road_towards(island: Island, columns: Int, rows: Int) -> Crossing? {
+  try crossings.first_where(way => {
+    way is :bridge(_) | :causeway(_)
+      and way.far_bank(island) is some(bank)
+      and (bank.column - island.column, bank.row - island.row) == (columns, rows)
+  })
+}
+
+// The move that the help gives a small letter or an arrow, or none if this island has no such way.
+// It doesn't ask the island for its ways, so that a slip there is caught too.
+fn move_in_help(key: Char, island: Island) -> Move? {
+  planks = Footbridge.all.first_where(way => Crossing.footbridge(way).touches(island))
+  ford = Ford.all.first_where(way => Crossing.ford(way).touches(island))
+  match key {
+    '^' => :cross(try road_towards(island, 0, -1))
+    'v' => :cross(try road_towards(island, 0, 1))
+    '<' => :cross(try road_towards(island, -1, 0))
+    '>' => :cross(try road_towards(island, 1, 0))
+    'f' => :cross(:ford(try ford))
+    'p' => :cross(:footbridge(try planks))
+    'r' => :repair(try planks)
+    'w' => :wait
+    'o' => :odd_job
+    'b' => :buy
+    'c' => :sell(:curd)
+    's' => :sell(:smoked)
+    'm' => :sell(:marbled)
+    else => panic("the help has no such key")
+  }
+}
+
+// Presses each key on a copy of this game, and compares that with making its move by the rules.
+fn check_keys(played: Game) {
+  for key in move_keys.chars {
+    var expected = copy played, is_refused = true
+    while move_in_help(key.lower_ascii(), played.island) is some(move) {
+      expected.play(move) catch _ { break }
+      is_refused = false
+      if key is not 'A'..='Z' { break }
+    }
+
+    var state = App { seed: 0, game: played }
+    _ = type_into(edit state, with_arrows("{key}"))
+    expect (key, state.is_refusal, state.page) == (key, is_refused, :board)
+    expect (key, state.game.island, state.game.pack) == (key, expected.island, expected.pack)
+    expect (key, state.game.purse, state.game.marsh.time)
+      == (key, expected.purse, expected.marsh.time)
+    expect state.game.marsh.trolls == expected.marsh.trolls and state.game.market == expected.market
+  }
+}
+
+fn walk(edit played: Game, goal: Island) {
+  routes = cheapest_routes(played.island, way => {
+    if way is :bridge(_) | :causeway(_) { way.minutes() } else { none }
+  })
+
+  for step in routes[goal].steps { played.play(:cross(step)) }
+}
+
+test "on every island and with every pack, each key makes the move that the help gives it" {
+  set_time_limit(120s)
+  curd = each(0..=8)
+  smoked = each(0..=8 - curd)
+
+  // She needs enough for any pack, the tolls and some timber.
+  var shopper = Game.new(1)
+  while shopper.purse < 200 or not shopper.pack.is_empty() {
+    shopper.play(canny.next_move(shopper))
+  }
+
+  for (cheese, wheels) in [(Cheese.curd, curd), (Cheese.smoked, smoked)] {
+    walk(edit shopper, cheese.dairy)
+    for _ in 0..wheels { shopper.play(:buy) }
+  }
+
+  walk(edit shopper, Cheese.marbled.dairy)
+  for marbled in 0..=8 - curd - smoked {
+    if marbled > 0 { shopper.play(:buy) }
+    for island in Island.all {
+      // Open every way off the island, so that a key can't hide behind a refusal.
+      var played = copy shopper
+      walk(edit played, island)
+      if move_in_help('r', island) is some(repair) {
+        check_keys(played)
+        played.play(repair)
+      }
+
+      while not played.marsh.time.is_low_water() { played.play(:wait) }
+      check_keys(played)
+    }
+  }
+}
+
+test "rich or poor, early or late, each key makes the move that the help gives it" {
+  set_time_limit(120s)
+  player = each(canny, heedless)
+  var played = Game.new(2)
+  while not played.is_over() {
+    check_keys(played)
+    played.play(player.next_move(played))
   }
 }
