@@ -1,8 +1,7 @@
 # Notes
 
 ## Open questions about the spec
-1. **Should she have to use a trick to win?** Today she needn't. A careful trader who spreads her custom over the trolls, pays what they post, and never fools one, wades or repairs, can win on day 9 or 10. A search found such a game on each of seeds 0 to 7. A dearer boat would also shut out simple players who do use the tricks, so the alternative is a new rule, such as trolls who copy a neighbor's rise.
-2. **Should a game be saved?** Today it isn't, so Ctrl-C or a closed terminal ends it without asking.
+None.
 
 ## Rules that must always hold
 1. A troll sets his toll only from crossings and signs that he has seen. He never knows my purse, my pack or my plans.
@@ -10,7 +9,7 @@
 3. Every coin paid in toll, by me or by a villager, is in exactly one troll's takings. Coins spent on cheese or timber go to no troll.
 4. My purse changes only by what I earn and spend, and I never owe anything.
 5. A move that's refused costs me nothing, and no move counts once the game is over.
-6. I win by earning the boat's price within ten days. Outwitting the trolls can do that, and taking the quickest way whatever it costs can't (but see question 1).
+6. I win by earning the boat's price within ten days. Outwitting the trolls can do that, and taking the quickest way whatever it costs can't.
 7. Whatever a troll took in the last two hours, he treats his trade as slow just when he took nothing, or less than half of what he took in the hour before. Half is exact, so 4 after 9 is slow, and 4 after 8 isn't.
 8. Slow trade alone never takes a toll below the floor that I have taught him.
 9. When the hour changes after I go round a troll, neither his toll nor his floor is higher than it would have been had he not seen that detour.
@@ -36,6 +35,7 @@
 - Every island buys every cheese, for more the further it is from the dairy. The day's market pays half as much again, rounded down. Each sale takes a coin off that price until dawn, down to 1.
 - An odd job takes an hour and pays 2 coins in advance, so she's never stranded. One that wins her the boat does so on the day that she starts it, even in the last hour of day 10.
 - She wins the moment that her purse holds 1,500 coins, wherever she is. Unsold cheese counts for nothing.
+- A careful trader may win without a bluff, a ford or a repair, since shopping among the trolls is one way to outwit them.
 - The seed chooses the trolls' tempers, the markets' order and the villagers' errands. The map is always the same.
 - The hour's news is never cut off. If it needs the last row, the list of keys gives way.
 - Games aren't saved, so q asks first once the clock has started.
