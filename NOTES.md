@@ -15,6 +15,9 @@ None.
 9. When the hour changes after I go round a troll, neither his toll nor his floor is higher than it would have been had he not seen that detour.
 10. Only paying a troll raises his floor.
 11. The times that the board gives for planks and tides are exact, and none is past the end of the game.
+12. Stopping and resuming, anywhere and however often, changes nothing: the same moves give the same game, down to what each troll remembers.
+13. Every game whose end was saved is in the log exactly once, and can't be played on, whenever the program is killed.
+14. A saved game is never lost or replaced, until it ends or I agree to give it up.
 
 ## Other rules
 - A day runs from 8:00 to 18:00. A move that runs past dusk ends the next morning.
@@ -38,4 +41,11 @@ None.
 - A careful trader may win without a bluff, a ford or a repair, since shopping among the trolls is one way to outwit them.
 - The seed chooses the trolls' tempers, the markets' order and the villagers' errands. The map is always the same.
 - The hour's news is never cut off. If it needs the last row, the list of keys gives way.
-- Games aren't saved, so q asks first once the clock has started.
+- A game is under way from its first move, even a purchase, until it ends. A refused move doesn't count. Each move is saved before the screen shows it, and so is giving up.
+- Started with no seed or the saved game's, the program opens on that game's board, with "Welcome back to marsh 1." and any of the hour's news that was showing. With no game under way, it opens on the help.
+- With a game under way, `n`, `a` and a different `--seed` ask "Give up marsh 1 on day 3?" `y` ends it and opens the new board, `n` or Esc returns to it, and `q` quits and keeps it. No other key counts meanwhile. In a window that's too small, the question waits.
+- The log begins "Played 3, won 1", counting every game that has ever ended, and lists the latest fifteen, newest first. An empty one has "Played 0, won 0" and "No games yet."
+- A win's time is when she began the winning move, and her best on a marsh is her earliest win there. Both endings show it, counting this game. It's "A new best" only if it beat an older one, so neither a first win nor a tie is.
+- After a save fails, the board or the ending says "Not saved" until one succeeds, even in the next game. Each move tries again, as do giving up and `q`, which asks "Quit without saving?" if that fails too. A refused move and Ctrl-C don't try.
+- The folder is made only as the program starts, and a missing home folder is never made. If the folder goes during play, saves fail until there's one again that no other copy is using or has saved in.
+- Nothing is cut off at 80 by 24, even with the longest seed.
