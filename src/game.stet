@@ -1,4 +1,5 @@
 // One game: the peddler, and what she may do. This knows nothing about the screen.
+import ./clock { Time }
 import ./delta { Bridge, Crossing, Footbridge, Island }
 import ./market { Cheese, Market, made_on }
 import ./marsh {
@@ -42,8 +43,8 @@ pub type Game {
   pub readonly island: Island = :curdle,
   pub readonly purse: Size = starting_purse,
   pub readonly earned: Size = 0,
-  // The day on which she last earned anything, which for a winner is the day that she won.
-  pub readonly last_payday: Size = 0,
+  // When she last earned anything, which for a winner is when she began the winning move.
+  pub readonly last_earned_at: Time = Time {},
   pub readonly spent_on_cheese: Size = 0,
   pub readonly spent_on_tolls: Size = 0,
   pub readonly spent_on_timber: Size = 0,
@@ -86,8 +87,8 @@ pub fn Game.play(edit self, move: Move) {
       and @spent_on_timber == old @spent_on_timber + (if move is :repair(_) { spent } else { 0 })
   }
 
-  // She wins on the day that she makes the winning move, however long it takes.
-  claim if succeeds and @ending() == :boat { @last_payday == (old @marsh).time.minutes / 600 }
+  // She wins at the time that she begins the winning move, however long it takes.
+  claim if succeeds and @ending() == :boat { @last_earned_at == (old @marsh).time }
 
   // She gets each wheel that she pays for, and gives up each that she's paid for.
   claim every cheese: Cheese {
@@ -280,7 +281,7 @@ fn spend(edit purse: Size, coins: Size) {
 fn Game.earn(edit self, coins: Size) {
   @purse += coins
   @earned += coins
-  @last_payday = @marsh.time.day()
+  @last_earned_at = @marsh.time
 }
 
 // What a move costs her.

@@ -109,7 +109,7 @@ pub fn ending(played: Game, how: Ending, seed: Int) {
     :boat => (
       "A boat of your own",
       boat,
-      "You push off on day {played.last_payday + 1}, and wave to every troll from underneath.",
+      "You push off on day {played.last_earned_at.day() + 1}, and wave to every troll from underneath.",
     )
     :out_of_time => (
       "The last market closes",
