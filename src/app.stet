@@ -1,6 +1,7 @@
 // The state of the interface around a game.
 import ./delta { Crossing, Footbridge }
 import ./game { Game, Move, Refusal }
+import ./logbook { Logbook }
 import ./marsh { is_bank }
 import ./news
 
@@ -8,11 +9,12 @@ import ./news
 const random_seeds = 100_000
 
 // `board` gives way to the ending once the game is over.
-pub type Page = board | help | takings
+pub type Page = board | help | takings | log
 
 pub data App {
   seed: Int,
   game: Game,
+  log: Logbook = Logbook {},
   page: Page = :board,
   is_confirming_quit: Bool = false,
   // What the last key did, or why it did nothing.
@@ -25,6 +27,9 @@ pub data App {
 pub fn App.new(seed: Int) -> App { App { seed, game: Game.new(seed) } }
 
 pub fn random_seed() -> Int { Random.below(random_seeds) }
+
+// Opens a new board.
+pub fn App.start(edit self, seed: Int) { self = App { ..App.new(seed), log: @log } }
 
 pub fn App.toggle(edit self, page: Page) {
   @page = if @page == page { :board } else { page }
@@ -49,6 +54,7 @@ pub fn App.play(edit self, move: Move, repeats: Bool = false) {
   @message = news.of_move(move, before, @game)
   @is_refusal = false
   if @game.marsh.time != before.marsh.time { @marsh_news = news.of_marsh(before, @game) }
+  if @game.is_over() { @log.record(@seed, @game) }
 }
 
 pub fn App.cross(edit self, crossing: Crossing?) {

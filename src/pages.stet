@@ -1,10 +1,13 @@
-// The pages that take the place of the board: the rules, the trolls' takings and the ending.
+// The pages that take the place of the board: the rules, the takings, the log and the ending.
 import extra/term_ui as ui
 import extra/tui { Style }
-import ./clock { market_days }
+import ./clock { Time, market_days }
 import ./delta { Bridge }
 import ./game { Ending, Game, boat_price, footbridge_load, odd_job_wage, starting_purse }
+import ./logbook { Logbook }
 import ./panels { golden, muted, strong }
+
+const games_listed = 15
 
 const advice = [
   (
@@ -32,6 +35,7 @@ const keys = [
   "p       take the footbridge's planks  C S M  sell all of it",
   "r       repair the footbridge         t      see the trolls' takings",
   "w       wait for the hour to change   o      work an hour for {odd_job_wage} coins",
+  "l       see the log of past games",
 ]
 
 const boat = [
@@ -54,17 +58,17 @@ const bridge_at_dusk = [
   "   ~~~~~~~~~~~~~~~~~~~~~~~~~~~~~~~",
 ]
 
-// `keys_line` stays at the foot of the page.
-fn page(title: Str, keys_line: Str, body: fn()) {
+// `key_lines` stay at the foot of the page.
+fn page(title: Str, key_lines: [Str], body: fn()) {
   ui.panel(title, height: :fill, padding: (1, 0), () => {
     body()
     ui.spacer()
-    ui.label(keys_line, style: muted, align: :center)
+    for line in key_lines { ui.label(line, style: muted, align: :center) }
   })
 }
 
 pub fn help() {
-  page("The Price of Bridges", "Enter or Esc: to the marsh", () => {
+  page("The Price of Bridges", ["Enter or Esc: to the marsh"], () => {
     ui.label(
       "You peddle cheese. You have {market_days} market days to save {boat_price} coins for a boat.",
       style: strong,
@@ -83,7 +87,7 @@ pub fn help() {
 }
 
 pub fn takings(played: Game) {
-  page("The trolls' takings", "Enter or Esc: back", () => {
+  page("The trolls' takings", ["Enter or Esc: back"], () => {
     ui.label(takings_row("Troll", "Temper", ["Toll", "From you", "Villagers"]), style: muted)
     for bridge in Bridge.all {
       keeper = played.marsh.troll(bridge)
@@ -104,7 +108,27 @@ fn takings_row(troll: Str, temper: Str, figures: [Str]) -> Text {
   troll.pad_end(10) + temper.pad_end(8) + figures.map(figure => figure.pad_start(12)).join("")
 }
 
-pub fn ending(played: Game, how: Ending, seed: Int) {
+pub fn past_games(log: Logbook) {
+  page("Your log", ["Enter or Esc: back"], () => {
+    ui.label("Played {log.entries.size}, won {log.wins()}", style: strong)
+    ui.label("")
+    if log.entries.is_empty() { ui.label("No games yet.") }
+    for entry in reverse log.entries.last_items(games_listed) {
+      outcome = match entry.outcome {
+        :boat(time) => "boat on {day_and_time(time)}"
+        :short(coins) => "{coins} short"
+        :gave_up(day) => "gave up on day {day + 1}"
+      }
+
+      ui.label("Marsh {entry.seed}: {outcome}")
+    }
+  })
+}
+
+fn day_and_time(time: Time) -> Text { "day {time.day() + 1} at {time.clock_face()}" }
+
+// This game is the latest in `log`.
+pub fn ending(played: Game, how: Ending, seed: Int, log: Logbook) {
   (title, picture, story) = match how {
     :boat => (
       "A boat of your own",
@@ -118,10 +142,16 @@ pub fn ending(played: Game, how: Ending, seed: Int) {
     )
   }
 
-  page(title, "n: new marsh   a: marsh {seed} again   t: takings   q: quit", () => {
+  // With the longest seed, the keys don't fit on one line.
+  page(title, ["n: new marsh   a: marsh {seed} again", "t: takings   l: log   q: quit"], () => {
     for line in picture { ui.label(line, style: Style { color: :cyan }) }
     ui.label("")
     ui.text(story, style: strong)
+    if log.best(seed) is some(best) {
+      heading = if log.has_new_best() { "A new best here" } else { "Your best here" }
+      ui.label("{heading}: {day_and_time(best)}.", style: golden)
+    }
+
     ui.label("")
     accounts(played)
     ui.label("")

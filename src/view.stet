@@ -46,10 +46,11 @@ fn current_page(edit state: App) {
   match state.page {
     :help => pages.help()
     :takings => pages.takings(state.game)
+    :log => pages.past_games(state.log)
     :board => if state.game.ending() is some(how) {
-      pages.ending(state.game, how, state.seed)
-      if ui.is_pressed(:char('n')) { state = App.new(random_seed()) }
-      if ui.is_pressed(:char('a')) { state = App.new(state.seed) }
+      pages.ending(state.game, how, state.seed, state.log)
+      if ui.is_pressed(:char('n')) { state.start(random_seed()) }
+      if ui.is_pressed(:char('a')) { state.start(state.seed) }
     } else {
       board(state)
       handle_moves(edit state)
@@ -58,6 +59,7 @@ fn current_page(edit state: App) {
 
   if ui.is_pressed(:char('?')) { state.toggle(:help) }
   if ui.is_pressed(:char('t')) { state.toggle(:takings) }
+  if ui.is_pressed(:char('l')) { state.toggle(:log) }
   if ui.is_pressed(:enter) or ui.is_pressed(:escape) { state.page = :board }
 }
 

@@ -4,25 +4,16 @@ import ./delta { Bridge, Crossing, Footbridge, Ford, Island, crossings }
 import ./game { Game, Move }
 import ./news
 import ./players { canny, heedless }
+import ./typing {
+  down, left, log_lines, page_lines, right, unwrapped, up, winning_keys, with_arrows,
+}
 import ./villagers { cheapest_routes }
-
-const up = "\x1b[A"
-const down = "\x1b[B"
-const left = "\x1b[D"
-const right = "\x1b[C"
 
 // Returns the text on the screen after these keys are typed.
 fn screen_after(keys: Str, size: (Int, Int) = (80, 24), seed: Int = 1) -> Text {
   var state = App.new(seed)
   type_into(edit state, keys, size)
 }
-
-// Lets a long walk be written with ^, v, < and > for the arrows.
-fn with_arrows(keys: Str) -> Text {
-  keys.replace("^", up).replace("v", down).replace("<", left).replace(">", right)
-}
-
-fn unwrapped(screen: Str) -> Text { screen.words().list().join(" ") }
 
 fn island_after(keys: Str) -> Island {
   var state = App.new(1)
@@ -310,9 +301,9 @@ test "q asks before it ends a game that's under way" {
   expect session.has_quit() == quits
 }
 
-test "no move is made behind the takings, the question about quitting or the ending" {
+test "no move is made behind the takings, the log, the question about quitting or the ending" {
   var state = App.new(1)
-  _ = type_into(edit state, each("bt", "bwq", "b" + "w".repeat(100)))
+  _ = type_into(edit state, each("bt", "bl", "bwq", "b" + "w".repeat(100)))
   before = copy state.game
   _ = type_into(edit state, each(right, down, "f", "b", "B", "c", "C", "w", "o"))
   expect state.game.purse == before.purse and state.game.marsh.time == before.marsh.time
@@ -370,6 +361,7 @@ test "an odd job in the last hour wins on the tenth day, though it would end at 
 
   var state = App { seed: 1, game: played }
   expect type_into(edit state, "o").contains("You push off on day 10,")
+  expect type_into(edit state, "l").contains("Marsh 1: boat on day 10 at 17:00")
 }
 
 test "an odd job in the last hour of the eighth day wins on the eighth day" {
@@ -381,6 +373,35 @@ test "an odd job in the last hour of the eighth day wins on the eighth day" {
   var state = App { seed: 1, game: played }
   expect type_into(edit state, "").starts_with("Day 8 of 10  17:00")
   expect type_into(edit state, "o").contains("You push off on day 8,")
+  expect type_into(edit state, "").contains("Your best here: day 8 at 17:00.")
+}
+
+test "l opens and closes the log from the board, the help, the takings and the ending" {
+  keys = each("", "?", "t", "w".repeat(100))
+  expect screen_after("{keys}l").contains("Played ")
+  expect screen_after("{keys}l{each("l", "\r", "\x1b")}") == screen_after("{keys}\r")
+}
+
+test "a game is in the log once it has ended" {
+  expect log_lines(screen_after("w".repeat(99) + "l")) == ["Played 0, won 0", "No games yet."]
+  expect log_lines(screen_after("w".repeat(each(100, 103)) + "l"))
+    == ["Played 1, won 0", "Marsh 1: 1460 short"]
+  expect not screen_after("w".repeat(100)).contains("best here")
+}
+
+test "both endings give her best on this marsh, and none from another" {
+  (win, idle) = (with_arrows(winning_keys), "w".repeat(100))
+  var state = App.new(2)
+  expect type_into(edit state, win).contains("Your best here: day 8 at 17:00.")
+  expect type_into(edit state, "a{idle}").contains("Your best here: day 8 at 17:00.")
+  state.start(3)
+  expect not type_into(edit state, idle).contains("best here")
+  expect log_lines(type_into(edit state, "l")) == [
+    "Played 3, won 1",
+    "Marsh 3: 1460 short",
+    "Marsh 2: 1460 short",
+    "Marsh 2: boat on day 8 at 17:00",
+  ]
 }
 
 fn key_for(played: Game, move: Move) -> Text {
@@ -435,7 +456,7 @@ test "however busy the hour, the board tells all that happened" (seed: Int) {
 
 test "whatever the seed, the last page shows it and every key" (seed: Int) {
   screen = screen_after("w".repeat(100), seed: seed)
-  expect ["{seed}", "n: ", "a: ", "t: ", "q: quit"].all(text => screen.contains(text))
+  expect ["{seed}", "n: ", "a: ", "t: ", "l: ", "q: quit"].all(text => screen.contains(text))
   expect not screen.contains("…")
 }
 
@@ -525,11 +546,6 @@ test "a sign shows which way its toll went at the last bell" {
 
     screen = next_screen
   }
-}
-
-// Returns each line of a page, with no border and single spaces.
-fn page_lines(screen: Str) -> List<Text> {
-  screen.lines().map(line => line.words().filter(word => word != "│").join(" "))
 }
 
 // Reads the chart just above (-1) or below (1) an island's name.
