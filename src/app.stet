@@ -11,12 +11,15 @@ const random_seeds = 100_000
 // `board` gives way to the ending once the game is over.
 pub type Page = board | help | takings | log
 
+// While she's being asked one of these, no move counts.
+pub type Question = give_up(next_seed: Int) | quit
+
 pub data App {
   seed: Int,
   game: Game,
   log: Logbook = Logbook {},
   page: Page = :board,
-  is_confirming_quit: Bool = false,
+  question: Question? = none,
   // What the last key did, or why it did nothing.
   message: Text = "",
   is_refusal: Bool = false,
@@ -28,8 +31,16 @@ pub fn App.new(seed: Int) -> App { App { seed, game: Game.new(seed) } }
 
 pub fn random_seed() -> Int { Random.below(random_seeds) }
 
-// Opens a new board.
-pub fn App.start(edit self, seed: Int) { self = App { ..App.new(seed), log: @log } }
+// Opens a new board, unless she would have to give up a game for it.
+pub fn App.ask_to_start(edit self, seed: Int) {
+  if @game.is_under_way() { @question = :give_up(seed) } else { @start(seed) }
+}
+
+// Opens a new board, and gives up any game that's under way.
+pub fn App.start(edit self, seed: Int) {
+  if @game.is_under_way() { @log.record(@seed, @game) }
+  self = App { ..App.new(seed), log: @log }
+}
 
 pub fn App.toggle(edit self, page: Page) {
   @page = if @page == page { :board } else { page }

@@ -67,6 +67,11 @@ pub fn Game.ending(self) -> Ending? {
 
 pub fn Game.is_over(self) -> Bool { @ending() is not none }
 
+// Her first move has to be a purchase, or else take some time.
+pub fn Game.is_under_way(self) -> Bool {
+  (@spent_on_cheese > 0 or @marsh.time.minutes > 0) and not @is_over()
+}
+
 pub fn Game.wheels_of(self, cheese: Cheese) -> Size { @pack.count(wheel => wheel == cheese) }
 
 pub fn Game.play(edit self, move: Move) {

@@ -35,7 +35,8 @@ const keys = [
   "p       take the footbridge's planks  C S M  sell all of it",
   "r       repair the footbridge         t      see the trolls' takings",
   "w       wait for the hour to change   o      work an hour for {odd_job_wage} coins",
-  "l       see the log of past games",
+  "n       start a new marsh             l      see the log of past games",
+  "a       start this marsh again        q      quit",
 ]
 
 const boat = [

@@ -35,11 +35,12 @@ pub fn show(edit state: App) {
     } else {
       margins = ((columns - screen_columns) / 2, (rows - screen_rows) / 2)
       ui.column(height: :fill, padding: margins, () => current_page(edit state))
+      if state.question is some(:give_up(next_seed)) { give_up_dialog(edit state, next_seed) }
     }
   })
 
   if ui.is_pressed(:char('q')) { ask_to_quit(edit state) }
-  if state.is_confirming_quit { quit_dialog(edit state) }
+  if state.question == :quit { quit_dialog(edit state) }
 }
 
 fn current_page(edit state: App) {
@@ -47,13 +48,16 @@ fn current_page(edit state: App) {
     :help => pages.help()
     :takings => pages.takings(state.game)
     :log => pages.past_games(state.log)
-    :board => if state.game.ending() is some(how) {
-      pages.ending(state.game, how, state.seed, state.log)
-      if ui.is_pressed(:char('n')) { state.start(random_seed()) }
-      if ui.is_pressed(:char('a')) { state.start(state.seed) }
-    } else {
-      board(state)
-      handle_moves(edit state)
+    :board => {
+      if state.game.ending() is some(how) {
+        pages.ending(state.game, how, state.seed, state.log)
+      } else {
+        board(state)
+        handle_moves(edit state)
+      }
+
+      if ui.is_pressed(:char('n')) { state.ask_to_start(random_seed()) }
+      if ui.is_pressed(:char('a')) { state.ask_to_start(state.seed) }
     }
   }
 
@@ -65,19 +69,29 @@ fn current_page(edit state: App) {
 
 // Games aren't saved, so a stray q mustn't end one that's under way.
 fn ask_to_quit(edit state: App) {
-  is_under_way = state.game.marsh.time.minutes > 0 and not state.game.is_over()
-  if is_under_way { state.is_confirming_quit = true } else { ui.quit() }
+  if state.game.is_under_way() { state.question = :quit } else { ui.quit() }
+}
+
+fn give_up_dialog(edit state: App, next_seed: Int) {
+  title = "Give up marsh {state.seed} on day {state.game.marsh.time.day() + 1}?"
+  ui.dialog("give up", title, () => {
+    if ui.is_pressed(:char('y'), help: "give up") { state.start(next_seed) }
+    handle_no(edit state)
+    if ui.is_pressed(:char('q'), help: "quit") { ask_to_quit(edit state) }
+    ui.key_help()
+  })
 }
 
 fn quit_dialog(edit state: App) {
   ui.dialog("quit", "Give up this game?", () => {
     if ui.is_pressed(:char('y'), help: "quit") { ui.quit() }
-    if ui.is_pressed(:char('n'), help: "play on") or ui.is_pressed(:escape) {
-      state.is_confirming_quit = false
-    }
-
+    handle_no(edit state)
     ui.key_help()
   })
+}
+
+fn handle_no(edit state: App) {
+  if ui.is_pressed(:char('n'), help: "play on") or ui.is_pressed(:escape) { state.question = none }
 }
 
 fn board(state: App) {

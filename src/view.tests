@@ -301,9 +301,9 @@ test "q asks before it ends a game that's under way" {
   expect session.has_quit() == quits
 }
 
-test "no move is made behind the takings, the log, the question about quitting or the ending" {
+test "no move is made behind the takings, the log, a question or the ending" {
   var state = App.new(1)
-  _ = type_into(edit state, each("bt", "bl", "bwq", "b" + "w".repeat(100)))
+  _ = type_into(edit state, each("bt", "bl", "ba", "bn", "bwq", "b" + "w".repeat(100)))
   before = copy state.game
   _ = type_into(edit state, each(right, down, "f", "b", "B", "c", "C", "w", "o"))
   expect state.game.purse == before.purse and state.game.marsh.time == before.marsh.time
@@ -340,6 +340,51 @@ test "a plays the same marsh again, and n draws another" {
   var state = App.new(-7)
   screen = type_into(edit state, "{idle}nwww")
   expect state.seed >= 0 and screen == screen_after("www", seed: state.seed)
+}
+
+test "n and a ask first once she has made a move, even a purchase that she sold again" {
+  (keys, day) = each(("b", 1), ("bc", 1), ("o", 1), (right, 1), ("w".repeat(20), 3))
+  expect screen_after("{keys}{each("n", "a")}").contains("Give up marsh 1 on day {day}?")
+}
+
+test "n and a ask nothing and log nothing if every move so far was refused" {
+  keys = "{each("", left, "cf")}{each("n", "a")}"
+  expect not screen_after(keys).contains("Give up")
+  expect screen_after("{keys}l").contains("No games yet.")
+}
+
+test "n and a do nothing behind the help, the takings or the log" {
+  expect screen_after("b{each("?", "t", "l")}{each("n", "a")}y\r") == screen_after("b")
+}
+
+test "y gives up the old game, logs it and opens the new board" {
+  expect screen_after("bay", seed: 7) == screen_after("", seed: 7)
+
+  var state = App.new(-7)
+  screen = type_into(edit state, "w".repeat(20) + "nyy")
+  expect state.seed >= 0 and screen == screen_after("", seed: state.seed)
+  expect log_lines(type_into(edit state, "l")) == ["Played 1, won 0", "Marsh -7: gave up on day 3"]
+}
+
+test "n or Esc returns to the old game, and no other key answers" {
+  var state = App.new(1)
+  question = type_into(edit state, "{right}w{each("n", "a")}")
+  expect type_into(edit state, "\r atl?Y") == question
+  expect type_into(edit state, each("n", "\x1b")) == screen_after("{right}w")
+  expect type_into(edit state, "yl").contains("No games yet.")
+}
+
+test "a window that's too small for the board takes no answer about giving up" {
+  var state = App.new(1)
+  question = type_into(edit state, "ba")
+  expect type_into(edit state, "y", (79, 24)).contains("Enlarge")
+  expect type_into(edit state, "") == question
+}
+
+test "the longest seed fits in the question and in the log" {
+  (seed, keys) = (Int.min_value(), "w".repeat(99) + "a")
+  expect screen_after(keys, seed: seed).contains("Give up marsh {seed} on day 10?")
+  expect screen_after("{keys}yl", seed: seed).contains("Marsh {seed}: gave up on day 10")
 }
 
 test "a long seed leaves room on the last page for the key that quits" {
