@@ -4,6 +4,7 @@ import ./game { Game, Move, Refusal }
 import ./logbook { Logbook }
 import ./marsh { is_bank }
 import ./news
+import ./saved { Saved, UnderWay }
 
 // A random seed is kept short, so that it's easy to pass to a friend.
 const random_seeds = 100_000
@@ -28,6 +29,27 @@ pub data App {
 }
 
 pub fn App.new(seed: Int) -> App { App { seed, game: Game.new(seed) } }
+
+// How a sitting begins. `spare_seed` is for when she has neither chosen a marsh nor left a game
+// under way.
+pub fn App.open(take saved: Saved, chosen_seed: Int?, spare_seed: Int) -> App {
+  kept = saved.under_way
+    else return App { ..App.new(chosen_seed else spare_seed), log: saved.log, page: :help }
+
+  App {
+    seed: kept.seed,
+    game: kept.game,
+    log: saved.log,
+    question: if chosen_seed is some(seed) and seed != kept.seed { :give_up(seed) } else { none },
+    message: "Welcome back to marsh {kept.seed}.",
+    marsh_news: kept.marsh_news,
+  }
+}
+
+pub fn App.to_saved(self) -> Saved {
+  if not @game.is_under_way() { return Saved { log: @log } }
+  Saved { under_way: UnderWay { seed: @seed, game: @game, marsh_news: @marsh_news }, log: @log }
+}
 
 pub fn random_seed() -> Int { Random.below(random_seeds) }
 

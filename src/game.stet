@@ -1,4 +1,5 @@
 // One game: the peddler, and what she may do. This knows nothing about the screen.
+import bytes { Bytes }
 import ./clock { Time }
 import ./delta { Bridge, Crossing, Footbridge, Island }
 import ./market { Cheese, Market, made_on }
@@ -53,6 +54,8 @@ pub type Game {
   claim @marsh.trolls.sum(keeper => keeper.from_peddler) == @spent_on_tolls
   claim @pack.size <= pack_room
   claim @marsh.has_her_on(@island)
+
+pub Game is Bytes
 
 pub fn Game.new(seed: Int) -> Game { Game { marsh: Marsh.new(seed), market: Market.new(seed) } }
 

@@ -1,4 +1,5 @@
 // What cheese costs at the dairies, and what it fetches on each island.
+import bytes { Bytes }
 import random
 import ./clock { market_days }
 import ./delta { Island }
@@ -16,6 +17,8 @@ pub type Market {
   // The wheels that she has sold, by day and place.
   sold: Map<(Size, Island, Cheese), Size> = Map(),
 }
+
+pub Market is Bytes
 
 // The market visits every island that has no dairy, in an order that the seed chooses, and then
 // starts round again.

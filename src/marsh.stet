@@ -1,5 +1,6 @@
 // The world that the peddler moves through: the time, the trolls and the villagers. It holds
 // nothing of hers, so no toll can depend on her purse or her pack.
+import bytes { Bytes }
 import random { Rng }
 import ./clock { Time }
 import ./delta { Bridge, Crossing, Footbridge, Island }
@@ -27,6 +28,8 @@ pub type Marsh {
   claim every method {
     if @time.hour() == (old @time).hour() { same_tolls(old @trolls, @trolls) }
   }
+
+pub Marsh is Bytes
 
 // The seed deals out the tempers, three of each, and then the villagers' errands.
 pub fn Marsh.new(seed: Int) -> Marsh {

@@ -1,5 +1,6 @@
 // One troll: what he sees, what he takes, and how he sets his toll. He is told about his own two
 // banks and the signs nearby, and nothing else reaches this module.
+import bytes { Bytes }
 import ./clock { Time }
 import ./delta { Island }
 
@@ -73,6 +74,8 @@ pub type Troll {
   claim @hunch <= @toll
   // Only paying him raises his floor.
   claim every method { @hunch <= old @hunch or old @lesson == :she_paid }
+
+pub Troll is Bytes
 
 pub fn Troll.new(temper: Temper) -> Troll { Troll { temper } }
 

@@ -1,9 +1,11 @@
 // A Session runs the view with no terminal.
+import bytes
 import random { Rng }
 import ./delta { Bridge, Crossing, Footbridge, Ford, Island, crossings }
 import ./game { Game, Move }
 import ./news
 import ./players { canny, heedless }
+import ./saved { Saved }
 import ./typing {
   down, left, log_lines, page_lines, right, unwrapped, up, winning_keys, with_arrows,
 }
@@ -497,6 +499,36 @@ test "however busy the hour, the board tells all that happened" (seed: Int) {
     state.marsh_news = news.of_marsh(first_morning, state.game)
     expect unwrapped(type_into(edit state, "")).contains("{state.message} {state.marsh_news}")
   }
+}
+
+fn resumed(state: App) -> App {
+  saved = Saved.decode(state.to_saved().encode()) else panic("a save reads back")
+  App.open(saved, none, state.seed)
+}
+
+// Games have no ==, since the villagers' generator hasn't. Their next errands stand for it.
+fn check_same_game(state: App, twin: App) {
+  expect (state.seed, state.marsh_news, state.log) == (twin.seed, twin.marsh_news, twin.log)
+  (one, other) = (state.game, twin.game)
+  expect one.marsh.trolls == other.marsh.trolls and one.market == other.market
+  expect one.marsh.traffic().steps == other.marsh.traffic().steps
+  expect (one.island, one.purse, one.pack) == (other.island, other.purse, other.pack)
+  expect one.marsh.time == other.marsh.time and bytes.encode(one) == bytes.encode(other)
+}
+
+test "stopping and resuming after every move of a game changes nothing" {
+  seed = each(0, 1, 158, Int.min_value(), Int.max_value())
+  var steady = App.new(seed), restless = App.new(seed), rng = random.stream(seed, 2)
+  while not steady.game.is_over() {
+    restless = resumed(restless)
+    check_same_game(restless, steady)
+    move = rowdy_move(edit rng, steady.game)
+    steady.play(move)
+    restless.play(move)
+  }
+
+  check_same_game(restless, steady)
+  check_same_game(resumed(restless), App { ..App.new(seed), log: steady.log })
 }
 
 test "whatever the seed, the last page shows it and every key" (seed: Int) {
