@@ -1,0 +1,44 @@
+import system { FakeDisk }
+import ./logbook { Entry, Logbook }
+
+with Fs, Disk, FileInfo, FileControl = FakeDisk.new()
+
+const file = "games/price-of-bridges.save"
+const log = Logbook { entries: [Entry { seed: 1, outcome: :short(5) }] }
+
+fn complaint() -> Text {
+  _ = Folder.open("games").load() catch e { return "{e.message}" }
+  ""
+}
+
+test "a missing folder is made, and keeps what's saved in it" {
+  expect Folder.open("my/games").load().log == Logbook {} and Fs.is_folder("my/games")
+  Folder.open("my/games").save(Saved { log })
+  expect Folder.open("my/games").load().log == log and Fs.files.keys() == ["my/{file}"]
+}
+
+test "one copy uses a folder at a time" {
+  first = Folder.open("games")
+  expect complaint() == "another copy is already running with the folder games"
+  _ = take first
+  expect complaint() == ""
+}
+
+test "a file in the folder's place is left alone" {
+  Fs.write_file("games", "chess")
+  expect complaint().starts_with("can't use the folder games ")
+  expect Fs.files["games"] == "chess".bytes
+}
+
+test "a save that can't be read isn't taken for a missing or a damaged one" {
+  Folder.open("games").save(Saved { log })
+  Fs.denied = [file]
+  expect complaint() == "can't read \"{file}\": access is denied"
+}
+
+test "an empty file, another program's file or a folder is a damaged save" {
+  (path, contents) = each((Text(file), ""), (Text(file), "chess"), ("{file}/notes", "chess"))
+  Fs.write_file(path, contents)
+  expect complaint() == "what's saved is damaged. To start afresh, remove {file}"
+  expect Fs.files[path] == contents.bytes
+}
