@@ -13,12 +13,16 @@ const random_seeds = 100_000
 pub type Page = board | help | takings | log
 
 // While she's being asked one of these, no move counts.
-pub type Question = give_up(next_seed: Int) | quit
+pub type Question = give_up(next_seed: Int) | quit_unsaved
+
+// How the latest change stands. One that's `due` is tried before the screen shows it.
+pub type Saving = done | due | failed
 
 pub data App {
   seed: Int,
   game: Game,
   log: Logbook = Logbook {},
+  saving: Saving = :done,
   page: Page = :board,
   question: Question? = none,
   // What the last key did, or why it did nothing.
@@ -51,6 +55,13 @@ pub fn App.to_saved(self) -> Saved {
   Saved { under_way: UnderWay { seed: @seed, game: @game, marsh_news: @marsh_news }, log: @log }
 }
 
+// Saves everything, unless it's saved already. `write` returns whether it worked.
+pub fn App.save(edit self, write: fn(Saved) -> Bool) {
+  if @saving != :done {
+    @saving = if write(@to_saved()) { :done } else { :failed }
+  }
+}
+
 pub fn random_seed() -> Int { Random.below(random_seeds) }
 
 // Opens a new board, unless she would have to give up a game for it.
@@ -60,8 +71,12 @@ pub fn App.ask_to_start(edit self, seed: Int) {
 
 // Opens a new board, and gives up any game that's under way.
 pub fn App.start(edit self, seed: Int) {
-  if @game.is_under_way() { @log.record(@seed, @game) }
-  self = App { ..App.new(seed), log: @log }
+  if @game.is_under_way() {
+    @log.record(@seed, @game)
+    @saving = :due
+  }
+
+  self = App { ..App.new(seed), log: @log, saving: @saving }
 }
 
 pub fn App.toggle(edit self, page: Page) {
@@ -88,6 +103,7 @@ pub fn App.play(edit self, move: Move, repeats: Bool = false) {
   @is_refusal = false
   if @game.marsh.time != before.marsh.time { @marsh_news = news.of_marsh(before, @game) }
   if @game.is_over() { @log.record(@seed, @game) }
+  @saving = :due
 }
 
 pub fn App.cross(edit self, crossing: Crossing?) {

@@ -1,5 +1,7 @@
 // The folder that holds what's saved, which one copy of the program uses at a time.
+import file_details
 import io
+import settings
 import ./saved { Saved }
 
 // A copy that has just been killed may need a moment to let go of the folder.
@@ -10,6 +12,22 @@ pub type Folder { path: Path, lock: io.Lock }
 
 // Why the program can't start.
 pub data Unusable { message: LogLine }
+
+// The folder to use if she names none.
+pub fn in_home() -> Path {
+  no_home = Unusable {
+    message: "there's no home folder to keep .price-of-bridges in. Choose a folder with --saves DIR",
+  }
+
+  path = (settings.path("HOME/.price-of-bridges") catch _ { fail no_home }) else fail no_home
+
+  // Left to itself, `Folder.open` would make a missing home too. It reports any other failure.
+  file_details.make_folder(path, 0o777) catch e {
+    if e.reason is :missing { fail no_home }
+  }
+
+  path
+}
 
 pub fn Folder.open(path: Path) -> Folder {
   io.make_folders(path) catch e { fail no_folder(path, e) }

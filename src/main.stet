@@ -7,23 +7,31 @@ import screen_io { ScreenIo }
 import terminal
 import extra/term_ui as ui
 import ./app { App, random_seed }
+import ./folder { Folder }
 import ./view
 
 // Peddle cheese across a marsh of troll bridges, and earn a boat in ten days.
+//
+// Every move is saved, and the next start resumes the game. On the board, n starts a new marsh, a
+// starts this one again, l shows the log of past games, and q quits.
 data Options {
-  seed: Int?,  // replay the marsh with this number
+  seed: Int?,        // replay the marsh with this number. If another is under way, it asks first
+  saves: cli.File?,  // keep the game and the log here, and not in ~/.price-of-bridges
 }
 
-Options is cli.Cli { seed as "--seed N" }
+Options is cli.Cli { seed as "--seed N", saves as "--saves DIR" }
 
 // How long the program has to finish after a signal such as SIGTERM.
 const time_to_stop = 5s
 
 // Takes over the terminal, runs the view until it ends, and then puts the terminal back.
-fn run_on_screen(edit app: App) -> ui.Ending {
+fn run_on_screen(edit app: App, saves: Folder) -> ui.Ending {
   (ending, received) = terminal.full_screen(time_to_stop, screen => with ScreenIo = screen.io() {
     ui.run(edit app, (edit draft, edit provider) => with ui.View = edit provider {
-      view.show(edit draft)
+      view.show(edit draft, saved => {
+        saves.save(saved) catch _ { return false }
+        true
+      })
     })
   })
 
@@ -32,10 +40,16 @@ fn run_on_screen(edit app: App) -> ui.Ending {
   ending
 }
 
-fn main() -> u8 {
+fn open_saves(options: Options) -> Folder {
+  Folder.open(if options.saves is some(chosen) { chosen.path() } else { folder.in_home() })
+}
+
+pub fn main() -> u8 {
   options = cli.read<Options>("price-of-bridges") catch e { return cli.report(e) }
-  var app = App { ..App.new(options.seed else random_seed()), page: :help }
-  ending = run_on_screen(edit app) catch e {
+  saves = open_saves(options) catch e { return io.report(1, "price-of-bridges: {e.message}") }
+  saved = saves.load() catch e { return io.report(1, "price-of-bridges: {e.message}") }
+  var app = App.open(saved, options.seed, random_seed())
+  ending = run_on_screen(edit app, saves) catch e {
     return io.report(1, "price-of-bridges: can't use the terminal: {e}")
   }
 

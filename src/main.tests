@@ -1,9 +1,10 @@
 // These tests run the real main on a fake terminal. Time is simulated, so waiting takes no time.
 import sockets { FakeSignals }
-import system { FakeEnv, FakeLog, FakeStdin, FakeStdout }
+import system { FakeDisk, FakeEnv, FakeLog, FakeStdin, FakeStdout }
 import unix { FakeTerminal }
 
-with Env = FakeEnv.new(),
+with Env = FakeEnv { vars: Map(), arguments: ["--saves", "games"] },
+  Fs, Disk, FileInfo, FileControl = FakeDisk.new(),
   Log = FakeLog.new(),
   Signals = FakeSignals.new(),
   Stdin = FakeStdin { input: [], stays_open: true },
@@ -14,14 +15,14 @@ test "q quits, and the terminal is put back" {
   // If the q were lost, the program would rightly keep running.
   run_as_written()
   Stdin.after(1s, "\r\x1b[C")
-  Stdin.after(2s, "qy")
+  Stdin.after(2s, "q")
   expect main() == 0 and Terminal.mode is :normal
   expect Stdout.out.contains("You pay Grub")
 }
 
 test "--seed chooses the marsh" {
   run_as_written()
-  Env.arguments = ["--seed", "31416"]
+  Env.arguments = ["--saves", "games", "--seed", "31416"]
   Stdin.after(1s, "\r" + "w".repeat(100))
   Stdin.after(2s, "q")
   expect main() == 0 and Stdout.out.contains("31416")

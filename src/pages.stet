@@ -84,6 +84,7 @@ pub fn help() {
 
     ui.label("")
     for line in keys { ui.label(line, style: Style { color: :cyan }) }
+    ui.label("Every move is saved for next time. n and a ask before giving up a game.")
   })
 }
 

@@ -7,6 +7,7 @@ import ./delta { Direction }
 import ./market { Cheese }
 import ./pages
 import ./panels
+import ./saved { Saved }
 
 const screen_columns = 80
 const screen_rows = 24
@@ -25,8 +26,9 @@ table selling_keys(cheese: Cheese) -> (Char, Char) {
   :marbled => ('m', 'M')
 }
 
-// This runs again after every key, so the state may change only inside a handler.
-pub fn show(edit state: App) {
+// This runs again after every key, so the state may change only inside a handler. `write` saves,
+// and returns whether that worked.
+pub fn show(edit state: App, write: fn(Saved) -> Bool) {
   ui.with_size((columns, rows) => {
     if columns < screen_columns or rows < screen_rows {
       ui.text(
@@ -35,12 +37,17 @@ pub fn show(edit state: App) {
     } else {
       margins = ((columns - screen_columns) / 2, (rows - screen_rows) / 2)
       ui.column(height: :fill, padding: margins, () => current_page(edit state))
-      if state.question is some(:give_up(next_seed)) { give_up_dialog(edit state, next_seed) }
+      if state.question is some(:give_up(next_seed)) {
+        give_up_dialog(edit state, next_seed, write)
+      }
     }
   })
 
-  if ui.is_pressed(:char('q')) { ask_to_quit(edit state) }
-  if state.question == :quit { quit_dialog(edit state) }
+  if ui.is_pressed(:char('q')) { quit_if_saved(edit state, write) }
+  if state.question == :quit_unsaved { quit_dialog(edit state) }
+
+  // Only a handler makes a save due, so this runs once for each change, before it's painted.
+  if state.saving == :due { state.save(write) }
 }
 
 fn current_page(edit state: App) {
@@ -67,23 +74,23 @@ fn current_page(edit state: App) {
   if ui.is_pressed(:enter) or ui.is_pressed(:escape) { state.page = :board }
 }
 
-// Games aren't saved, so a stray q mustn't end one that's under way.
-fn ask_to_quit(edit state: App) {
-  if state.game.is_under_way() { state.question = :quit } else { ui.quit() }
+fn quit_if_saved(edit state: App, write: fn(Saved) -> Bool) {
+  state.save(write)
+  if state.saving == :done { ui.quit() } else { state.question = :quit_unsaved }
 }
 
-fn give_up_dialog(edit state: App, next_seed: Int) {
+fn give_up_dialog(edit state: App, next_seed: Int, write: fn(Saved) -> Bool) {
   title = "Give up marsh {state.seed} on day {state.game.marsh.time.day() + 1}?"
   ui.dialog("give up", title, () => {
     if ui.is_pressed(:char('y'), help: "give up") { state.start(next_seed) }
     handle_no(edit state)
-    if ui.is_pressed(:char('q'), help: "quit") { ask_to_quit(edit state) }
+    if ui.is_pressed(:char('q'), help: "quit") { quit_if_saved(edit state, write) }
     ui.key_help()
   })
 }
 
 fn quit_dialog(edit state: App) {
-  ui.dialog("quit", "Give up this game?", () => {
+  ui.dialog("quit", "Quit without saving?", () => {
     if ui.is_pressed(:char('y'), help: "quit") { ui.quit() }
     handle_no(edit state)
     ui.key_help()

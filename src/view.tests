@@ -23,10 +23,18 @@ fn island_after(keys: Str) -> Island {
   state.game.island
 }
 
-fn type_into(edit state: App, keys: Str, size: (Int, Int) = (80, 24)) -> Text {
+fn type_into(
+  edit state: App,
+  keys: Str,
+  size: (Int, Int) = (80, 24),
+  can_save: Bool = true,
+) -> Text {
   var session = ui.Session.new(size)
   session.send_keys(keys)
-  frame = session.render((edit provider) => with ui.View = edit provider { show(edit state) })
+  frame = session.render((edit provider) => with ui.View = edit provider {
+    show(edit state, _ => can_save)
+  })
+
   frame.text()
 }
 
@@ -295,17 +303,35 @@ test "t shows where her tolls went" {
   expect lines.has("│ Grub shrewd 3 3 0 │") and lines.has("│ Paid 3 0 │")
 }
 
-test "q asks before it ends a game that's under way" {
-  (keys, quits) = each(("q", true), ("wq", false), ("wqn", false), ("wqy", true), ("wqny", false))
+test "q quits at once, unless something can't be saved" {
+  can_save = each(true, false)
+  (keys, quits_unsaved) = each(
+    ("q", true),
+    ("wq", false),
+    ("wqn", false),
+    ("wqy", true),
+    ("wqny", false),
+    ("waq", false),
+    ("waqy", true),
+    ("wayq", false),
+  )
+
   var state = App.new(1), session = ui.Session.new((80, 24))
   session.send_keys(keys)
-  _ = session.render((edit provider) => with ui.View = edit provider { show(edit state) })
-  expect session.has_quit() == quits
+  _ = session.render((edit provider) => with ui.View = edit provider {
+    show(edit state, _ => can_save)
+  })
+
+  expect session.has_quit() == (can_save or quits_unsaved)
 }
 
 test "no move is made behind the takings, the log, a question or the ending" {
   var state = App.new(1)
-  _ = type_into(edit state, each("bt", "bl", "ba", "bn", "bwq", "b" + "w".repeat(100)))
+  _ = type_into(
+    edit state,
+    each("bt", "bl", "ba", "bn", "bwq", "b" + "w".repeat(100)),
+    can_save: false,
+  )
   before = copy state.game
   _ = type_into(edit state, each(right, down, "f", "b", "B", "c", "C", "w", "o"))
   expect state.game.purse == before.purse and state.game.marsh.time == before.marsh.time
