@@ -65,6 +65,12 @@ pub fn draw(edit frame: Frame, played: Game) {
   }
 }
 
+// The board has no row to spare in a busy hour, so this floats on open water south of Curdle.
+pub fn draw_not_saved(edit frame: Frame) {
+  style = Style { color: :red, bold: true, reverse: true }
+  frame.put(island_columns - 2, island_rows + 1, " Not saved ", style)
+}
+
 // The ripples drift with each hour, in the pools where the channels meet.
 fn draw_water(edit frame: Frame, water: Color, hour: Size) {
   style = Style { color: :numbered(32), background: water }

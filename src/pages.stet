@@ -130,7 +130,7 @@ pub fn past_games(log: Logbook) {
 fn day_and_time(time: Time) -> Text { "day {time.day() + 1} at {time.clock_face()}" }
 
 // This game is the latest in `log`.
-pub fn ending(played: Game, how: Ending, seed: Int, log: Logbook) {
+pub fn ending(played: Game, how: Ending, seed: Int, log: Logbook, is_unsaved: Bool) {
   (title, picture, story) = match how {
     :boat => (
       "A boat of your own",
@@ -158,6 +158,9 @@ pub fn ending(played: Game, how: Ending, seed: Int, log: Logbook) {
     accounts(played)
     ui.label("")
     ui.label(best_customer(played))
+    if is_unsaved {
+      ui.label("Not saved", style: Style { color: :red, bold: true })
+    }
   })
 }
 

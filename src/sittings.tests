@@ -1,7 +1,8 @@
 // These tests run one sitting after another, through the real main, on a simulated machine.
 import extra/tui
 import server/scenarios {
-  HostProcess, main_host, read_file_bytes, run_command, start_command, wait, write_file,
+  HostProcess, main_host, read_file_bytes, run_command, set_disk_fault, start_command, wait,
+  write_file,
 }
 import ./main
 import ./typing { log_lines, unwrapped, with_arrows }
@@ -95,6 +96,48 @@ test "a second copy and a damaged save are refused, and the game is kept" with s
     write_file(save_file, whole)
     board = screen(sit_down())
     expect board.starts_with("Day 1 of 10  8:20") and board.contains("Purse 37 ")
+  })
+}
+
+// Plays to 8:20, and then to 9:00 on a disk that's full.
+fn fail_to_save() -> HostProcess {
+  sitting = sit_down("--seed 1")
+  expect not press(sitting, "\r>").contains("Not saved")
+  set_disk_fault(:full)
+  board = press(sitting, "w")
+  expect board.starts_with("Day 1 of 10  9:00") and board.contains("Not saved")
+  sitting
+}
+
+test "quitting without saving leaves the last good save" with scenarios {
+  scenarios.run(main.main, autostart: false, () => {
+    sitting = fail_to_save()
+    expect press(sitting, each("q", "aq")).contains("Quit without saving?")
+    quit(sitting, "y")
+    expect screen(sit_down()).starts_with("Day 1 of 10  8:20")
+  })
+}
+
+test "once saves work again, the next move or q catches up" with scenarios {
+  scenarios.run(main.main, autostart: false, () => {
+    sitting = fail_to_save()
+    expect press(sitting, "qn").contains("Not saved")
+    set_disk_fault(:ok)
+    plays_on = each(true, false)
+    if plays_on { expect not press(sitting, "w").contains("Not saved") }
+    quit(sitting)
+    expect screen(sit_down()).starts_with("Day 1 of 10  {if plays_on { 10 } else { 9 }}:00")
+  })
+}
+
+test "games that ended while saves failed are logged by the save that works" with scenarios {
+  scenarios.run(main.main, autostart: false, () => {
+    sitting = fail_to_save()
+    for keys in ["w".repeat(99), "a", "bay"] { expect press(sitting, keys).contains("Not saved") }
+    set_disk_fault(:ok)
+    quit(sitting, each("q", "bq"))
+    expect log_lines(press(sit_down(), "l"))
+      == ["Played 2, won 0", "Marsh 1: gave up on day 1", "Marsh 1: 1463 short"]
   })
 }
 

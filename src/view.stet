@@ -57,7 +57,7 @@ fn current_page(edit state: App) {
     :log => pages.past_games(state.log)
     :board => {
       if state.game.ending() is some(how) {
-        pages.ending(state.game, how, state.seed, state.log)
+        pages.ending(state.game, how, state.seed, state.log, is_unsaved: state.saving == :failed)
       } else {
         board(state)
         handle_moves(edit state)
@@ -104,7 +104,11 @@ fn handle_no(edit state: App) {
 fn board(state: App) {
   panels.status(state.game)
   ui.row(height: :fixed(chart.rows), gap: 2, () => {
-    ui.canvas(width: :fixed(chart.columns), (edit frame) => chart.draw(edit frame, state.game))
+    ui.canvas(width: :fixed(chart.columns), (edit frame) => {
+      chart.draw(edit frame, state.game)
+      if state.saving == :failed { chart.draw_not_saved(edit frame) }
+    })
+
     ui.column(width: :fill, () => panels.prices(state.game))
   })
 

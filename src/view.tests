@@ -1,8 +1,10 @@
 // A Session runs the view with no terminal.
 import bytes
 import random { Rng }
+import ./clock { Time }
 import ./delta { Bridge, Crossing, Footbridge, Ford, Island, crossings }
 import ./game { Game, Move }
+import ./logbook { Entry }
 import ./news
 import ./players { canny, heedless }
 import ./saved { Saved }
@@ -555,6 +557,51 @@ test "stopping and resuming after every move of a game changes nothing" {
 
   check_same_game(restless, steady)
   check_same_game(resumed(restless), App { ..App.new(seed), log: steady.log })
+}
+
+test "the warning of a failed save hides nothing but water" {
+  var state = App.new(1)
+  while not state.game.is_over() {
+    plain = type_into(edit state, "").lines()
+    state.saving = :failed
+    warned = type_into(edit state, "").lines()
+    expect warned[5].contains("Not saved")
+      and warned[..5] == plain[..5]
+      and warned[6..] == plain[6..]
+    expect warned[5].replace("Not saved", " ".repeat(9)).replace("~", " ")
+      == plain[5].replace("~", " ")
+    state.play(heedless.next_move(state.game))
+  }
+}
+
+test "the fullest ending fits" {
+  seed = Int.min_value()
+  var state = App.new(seed)
+  state.log.entries.push(Entry { seed, outcome: :boat(Time { minutes: 5980 }) })
+  screen = type_into(edit state, right + "w".repeat(100), can_save: false)
+  expect [
+    "Your best here: day 10 at 17:40.",
+    "in tolls.",
+    "Not saved",
+    "{seed} again",
+    "q: quit",
+  ].all(text => screen.contains(text))
+  expect not screen.contains("…")
+}
+
+test "each move and each game given up is saved once, and no other key saves" {
+  (keys, saves) = each(("\r?tll{left}cna", 0), ("B", 1), ("wocan", 2), ("bay", 2), ("baya", 2))
+  can_save = each(true, false)
+  var state = App.new(1), session = ui.Session.new((80, 24)), tries = 0
+  session.send_keys(keys)
+  _ = session.render((edit provider) => with ui.View = edit provider {
+    show(edit state, _ => {
+      tries += 1
+      can_save
+    })
+  })
+
+  expect tries == saves
 }
 
 test "whatever the seed, the last page shows it and every key" (seed: Int) {
