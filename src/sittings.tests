@@ -1,11 +1,11 @@
 // These tests run one sitting after another, through the real main, on a simulated machine.
 import extra/tui
 import server/scenarios {
-  HostProcess, main_host, read_file_bytes, run_command, set_disk_fault, start_command, wait,
-  write_file,
+  HostProcess, main_host, power_loss, read_file_bytes, run_command, set_disk_fault, start_command,
+  wait, write_file,
 }
 import ./main
-import ./typing { log_lines, unwrapped, with_arrows }
+import ./typing { log_lines, unwrapped, winning_keys, with_arrows }
 
 const save_file = "games/price-of-bridges.save"
 
@@ -24,13 +24,18 @@ fn sit_down(options: Str = "", saves: Str = "--saves games") -> HostProcess {
 // Returns the screen after these keys, with ^, v, < and > for the arrows.
 fn press(sitting: HostProcess, keys: Str) -> Text {
   sitting.type_text(with_arrows(keys))
-  wait(1s)
+  wait(1s + 50ms * keys.size)  // Each key may need a save, which takes time on this disk too.
   screen(sitting)
 }
 
 fn quit(sitting: HostProcess, keys: Str = "q") {
   _ = press(sitting, keys)
   expect sitting.wait_for_exit(1s) == 0
+}
+
+fn kill_and_restart(sitting: HostProcess, options: Str = "") -> HostProcess {
+  sitting.signal(:kill)
+  sit_down(options)
 }
 
 // Returns the one line with which the program refuses to start.
@@ -49,6 +54,109 @@ test "q keeps the game, and the next sitting goes on with it" with scenarios {
     expect ["Purse 18 ", "Pack 7/8 7 0 0", "← Curdle"].all(text => board.contains(text))
     after_sale = press(sitting, "c")
     expect after_sale.contains("for 4 coins.") and after_sale.contains("Purse 22 ")
+  })
+}
+
+// Kills the program once each key's move shows, and returns the board after the last restart.
+fn board_after_kills(seed: Int, keys: Str) -> Text {
+  var sitting = sit_down("--seed {seed}")
+  _ = press(sitting, "\r")
+  for key in keys.chars {
+    _ = press(sitting, "{key}")
+    sitting = kill_and_restart(sitting)
+  }
+
+  screen(sitting)
+}
+
+test "the trolls forget nothing, though the program is killed after every move" with scenarios {
+  (seed, keys, time, way, detail) = each(
+    (1, ">v<^fw", "11:00", "Grub's bridge   20 min  toll 2▼", "Purse 31 "),
+    (2, ">wwwfww", "13:00", "Grub's bridge   20 min  toll 3▼", "Welcome back to marsh 2."),
+    (4, ">wrpw", "11:00", "Snag's bridge   20 min  toll 1!", "Bears 2 wheels till 10:00 tomorrow."),
+  )
+
+  scenarios.run(main.main, autostart: false, () => {
+    board = board_after_kills(seed, keys)
+    expect board.starts_with("Day 1 of 10  {time}")
+      and board.contains(way)
+      and board.contains(detail)
+    if seed == 1 {
+      expect board.contains("Welcome back to marsh 1. Fooled: Grub -3, Ogden -3.")
+    }
+  })
+}
+
+test "a game that's killed at its ending is logged, and can't be played on" with scenarios {
+  scenarios.run(main.main, autostart: false, () => {
+    var sitting = sit_down("--seed 1")
+    ending = press(sitting, "\r>" + "w".repeat(100))
+    expect ending.contains("You are 1463 short") and not ending.contains("best here")
+    sitting = kill_and_restart(sitting, "--seed 1")
+    expect screen(sitting).contains("You peddle cheese")
+    board = press(sitting, "\r")
+    expect board.starts_with("Day 1 of 10  8:00") and board.contains("Purse 40 ")
+    expect log_lines(press(sitting, "l")) == ["Played 1, won 0", "Marsh 1: 1463 short"]
+  })
+}
+
+test "her best is beaten, tied, and kept after it has left the list" with scenarios {
+  scenarios.run(main.main, autostart: false, () => {
+    sitting = sit_down("--seed 2")
+    slower_keys = winning_keys[..winning_keys.size - 1] + "wm"
+    expect press(sitting, "\r{slower_keys}").contains("Your best here: day 9 at 8:00.")
+    expect press(sitting, "a{winning_keys}").contains("A new best here: day 8 at 17:00.")
+    expect press(sitting, "a{winning_keys}").contains("Your best here: day 8 at 17:00.")
+    quicker = "Marsh 2: boat on day 8 at 17:00"
+    expect log_lines(press(sitting, "l"))
+      == ["Played 3, won 3", quicker, quicker, "Marsh 2: boat on day 9 at 8:00"]
+
+    ending = press(sitting, "la" + "way".repeat(16) + "w".repeat(100))
+    expect ending.contains("Your best here: day 8 at 17:00.")
+    var log: List<Text> = ["Played 20, won 3", "Marsh 2: 1460 short"]
+    log.grow_by(14, "Marsh 2: gave up on day 1")
+    expect log_lines(press(sitting, "l")) == log
+    expect log_lines(press(kill_and_restart(sitting), "l")) == log
+  })
+}
+
+// Returns the top line of the board and the log, as the next sitting finds them.
+fn what_is_saved() -> List<Text> {
+  sitting = sit_down()
+  status = unwrapped(press(sitting, "\r").lines()[0])
+  [status] + log_lines(press(sitting, "l"))
+}
+
+test "whenever a kill, a power cut or a disk error comes, no game is lost or logged twice"
+    with scenarios {
+  set_time_limit(120s)
+  fresh = "Day 1 of 10 8:00 Low water at 9:00 Purse 40 Boat 1500"
+  bought = fresh.replace("40", "37")
+  (lost, given_up) = ("Marsh 1: 1463 short", "Marsh 1: gave up on day 1")
+  last_hour = "Day 10 of 10 17:00 No more low water Purse 40 Boat 1500"
+
+  // Each step's keys and what they show. It leads from one of the states to the next.
+  steps = [("b", "Purse 37"), ("w", "1463 short"), ("ab", "Purse 37"), ("ay", "Purse 40")]
+  states: List<List<Text>> = [
+    [last_hour, "Played 0, won 0", "No games yet."],
+    [last_hour.replace("40", "37"), "Played 0, won 0", "No games yet."],
+    [fresh, "Played 1, won 0", lost],
+    [bought, "Played 1, won 0", lost],
+    [fresh, "Played 2, won 0", given_up, lost],
+  ]
+
+  scenarios.run(main.main, autostart: false, () => {
+    sitting = sit_down("--seed 1")
+    _ = press(sitting, "\r" + "w".repeat(99))
+    at = each(0..steps.size)
+    for (earlier_keys, _) in steps[..at] { _ = press(sitting, earlier_keys) }
+    (keys, shows) = steps[at]
+    shown = simulate(() => press(sitting, keys))
+    is_shown_as_saved = shown.contains(shows) and not shown.contains("Not saved")
+
+    power_loss()
+    found = what_is_saved()
+    expect found == states[at + 1] or (found == states[at] and not is_shown_as_saved)
   })
 }
 
