@@ -2,13 +2,22 @@
 import file_details
 import io
 import settings
+import system { FsError }
 import ./saved { Saved }
 
 // A copy that has just been killed may need a moment to let go of the folder.
 const time_to_let_go = 250ms
 
 // No other copy can use the folder until this is dropped, or the program ends in any way.
-pub type Folder { path: Path, lock: io.Lock }
+pub type Folder {
+  lock: io.Lock,
+  identity: io.Stat,
+  // The save as this copy last read or wrote it, or none if there isn't one.
+  contents: List<u8>?,
+}
+
+// The folder that this copy holds. It's a port because the view saves from a task of its own.
+pub shared port Held = Folder { is_same_as, change_to, remember }
 
 // Why the program can't start.
 pub data Unusable { message: LogLine }
@@ -29,36 +38,64 @@ pub fn in_home() -> Path {
   path
 }
 
-pub fn Folder.open(path: Path) -> Folder {
-  io.make_folders(path) catch e { fail no_folder(path, e) }
+pub fn Folder.open(path: Path) -> (Folder, Saved) {
+  io.make_folders(path) catch e { fail no_folder(path, e.reason) }
+  held = Folder.hold(path)
+  contents = held.contents else return (held, Saved {})
+  saved = Saved.decode(contents) else fail damaged(path)
+  (held, saved)
+}
+
+fn Folder.hold(path: Path) -> Folder {
   lock = io.lock("{path}/", time_to_let_go) catch e {
-    if e.reason is not :busy { fail no_folder(path, e) }
+    if e.reason is not :busy { fail no_folder(path, e.reason) }
     fail Unusable { message: "another copy is already running with the folder {path}" }
   }
 
-  Folder { path, lock }
-}
-
-fn no_folder(path: Path, cause: io.Error) -> Unusable {
-  Unusable {
-    message: "can't use the folder {path} ({cause.reason}). Choose another with --saves DIR",
+  match Disk.stat_file(lock.file) {
+    :ok(identity) => Folder { lock, identity, contents: read_save(path) }
+    :failed(reason) => fail no_folder(path, reason)
   }
 }
 
-fn Folder.file(self) -> Path { "{@path}/price-of-bridges.save" }
+fn file_in(path: Path) -> Path { "{path}/price-of-bridges.save" }
 
-pub fn Folder.load(self) -> Saved {
-  damaged = Unusable { message: "what's saved is damaged. To start afresh, remove {@file()}" }
-  contents = io.read(@file()) catch e {
+fn read_save(path: Path) -> List<u8>? {
+  io.read(file_in(path)) catch e {
     match e.reason {
-      :missing => return Saved {}
-      :is_folder | :not_file => fail damaged
+      :missing => return none
+      :is_folder | :not_file => fail damaged(path)
       else => fail Unusable { message: "can't read {e}" }
     }
   }
+}
 
-  Saved.decode(contents) else fail damaged
+fn no_folder(path: Path, reason: FsError) -> Unusable {
+  Unusable { message: "can't use the folder {path} ({reason}). Choose another with --saves DIR" }
+}
+
+fn damaged(path: Path) -> Unusable {
+  Unusable { message: "what's saved is damaged. To start afresh, remove {file_in(path)}" }
 }
 
 // Whenever the program is stopped, the folder holds all of the old save or all of the new.
-pub fn Folder.save(self, saved: Saved) { io.save(@file(), saved.encode()) }
+pub fn save(path: Path, saved: Saved) {
+  // A lock stays with a folder that's moved or removed, and doesn't cover one made in its place.
+  is_held = io.stat(path) is some(found) and Held.is_same_as(found)
+  if not is_held and not Held.change_to(Folder.hold(path)) { fail io.error(path, :changed) }
+
+  contents = saved.encode()
+  io.save(file_in(path), contents)
+  Held.remember(contents)
+}
+
+fn Folder.is_same_as(self, other: io.Stat) -> Bool { @identity.is_same_file(other) }
+
+// Returns false if the other folder has a save that this copy has no right to replace.
+fn Folder.change_to(edit self, take other: Folder) -> Bool {
+  if other.contents is not none and other.contents != @contents { return false }
+  self = other
+  true
+}
+
+fn Folder.remember(edit self, take contents: List<u8>) { @contents = contents }

@@ -6,15 +6,20 @@ with Fs, Disk, FileInfo, FileControl = FakeDisk.new()
 const file = "games/price-of-bridges.save"
 const log = Logbook { entries: [Entry { seed: 1, outcome: :short(5) }] }
 
+fn save_log(path: Path) {
+  (held, _) = Folder.open(path)
+  with Held = take held { save(path, Saved { log }) }
+}
+
 fn complaint() -> Text {
-  _ = Folder.open("games").load() catch e { return "{e.message}" }
+  _ = Folder.open("games") catch e { return "{e.message}" }
   ""
 }
 
 test "a missing folder is made, and keeps what's saved in it" {
-  expect Folder.open("my/games").load().log == Logbook {} and Fs.is_folder("my/games")
-  Folder.open("my/games").save(Saved { log })
-  expect Folder.open("my/games").load().log == log and Fs.files.keys() == ["my/{file}"]
+  expect Folder.open("my/games").1.log == Logbook {} and Fs.is_folder("my/games")
+  save_log("my/games")
+  expect Folder.open("my/games").1.log == log and Fs.files.keys() == ["my/{file}"]
 }
 
 test "one copy uses a folder at a time" {
@@ -31,7 +36,7 @@ test "a file in the folder's place is left alone" {
 }
 
 test "a save that can't be read isn't taken for a missing or a damaged one" {
-  Folder.open("games").save(Saved { log })
+  save_log("games")
   Fs.denied = [file]
   expect complaint() == "can't read \"{file}\": access is denied"
 }

@@ -25,11 +25,11 @@ Options is cli.Cli { seed as "--seed N", saves as "--saves DIR" }
 const time_to_stop = 5s
 
 // Takes over the terminal, runs the view until it ends, and then puts the terminal back.
-fn run_on_screen(edit app: App, saves: Folder) -> ui.Ending {
+fn run_on_screen(edit app: App, saves: Path) -> ui.Ending {
   (ending, received) = terminal.full_screen(time_to_stop, screen => with ScreenIo = screen.io() {
     ui.run(edit app, (edit draft, edit provider) => with ui.View = edit provider {
       view.show(edit draft, saved => {
-        saves.save(saved) catch _ { return false }
+        folder.save(saves, saved) catch _ { return false }
         true
       })
     })
@@ -40,17 +40,17 @@ fn run_on_screen(edit app: App, saves: Folder) -> ui.Ending {
   ending
 }
 
-fn open_saves(options: Options) -> Folder {
-  Folder.open(if options.saves is some(chosen) { chosen.path() } else { folder.in_home() })
-}
+fn refuse(problem: folder.Unusable) -> u8 { io.report(1, "price-of-bridges: {problem.message}") }
 
 pub fn main() -> u8 {
   options = cli.read<Options>("price-of-bridges") catch e { return cli.report(e) }
-  saves = open_saves(options) catch e { return io.report(1, "price-of-bridges: {e.message}") }
-  saved = saves.load() catch e { return io.report(1, "price-of-bridges: {e.message}") }
+  saves = options.saves?.path() else (folder.in_home() catch e { return refuse(e) })
+  (held, saved) = Folder.open(saves) catch e { return refuse(e) }
   var app = App.open(saved, options.seed, random_seed())
-  ending = run_on_screen(edit app, saves) catch e {
-    return io.report(1, "price-of-bridges: can't use the terminal: {e}")
+  ending = with folder.Held = take held {
+    run_on_screen(edit app, saves) catch e {
+      return io.report(1, "price-of-bridges: can't use the terminal: {e}")
+    }
   }
 
   match ending {

@@ -1,4 +1,5 @@
 // These tests run one sitting after another, through the real main, on a simulated machine.
+import io
 import extra/tui
 import server/scenarios {
   HostProcess, main_host, power_loss, read_file_bytes, run_command, set_disk_fault, start_command,
@@ -246,6 +247,37 @@ test "games that ended while saves failed are logged by the save that works" wit
     quit(sitting, each("q", "bq"))
     expect log_lines(press(sit_down(), "l"))
       == ["Played 2, won 0", "Marsh 1: gave up on day 1", "Marsh 1: 1463 short"]
+  })
+}
+
+// Plays to 8:20, and then has the folder moved from under the program.
+fn lose_the_folder() -> HostProcess {
+  sitting = sit_down("--seed 1")
+  _ = press(sitting, "\r>")
+  io.rename("games", "attic")
+  expect press(sitting, "w").contains("Not saved")
+  sitting
+}
+
+test "a copy that has lost its folder never replaces another copy's game" with scenarios {
+  scenarios.run(main.main, autostart: false, () => {
+    first = lose_the_folder()
+    second = sit_down("--seed 2")
+    expect press(first, "w").contains("Not saved")
+    quit(second, "\rbq")
+    expect press(first, "w").contains("Not saved")
+    expect screen(sit_down()).contains("Welcome back to marsh 2.")
+  })
+}
+
+test "a folder that's put back or made anew is saved in, and keeps other copies out"
+    with scenarios {
+  scenarios.run(main.main, autostart: false, () => {
+    sitting = lose_the_folder()
+    if each(true, false) { io.rename("attic", "games") } else { io.make_folders("games") }
+    for _ in 0..2 { expect not press(sitting, "w").contains("Not saved") }
+    expect refusal("--saves games").contains("already running")
+    expect screen(kill_and_restart(sitting)).starts_with("Day 1 of 10  11:00")
   })
 }
 
