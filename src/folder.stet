@@ -61,12 +61,12 @@ fn Folder.hold(path: Path) -> Folder {
 fn file_in(path: Path) -> Path { "{path}/price-of-bridges.save" }
 
 fn read_save(path: Path) -> List<u8>? {
-  io.read(file_in(path)) catch e {
-    match e.reason {
-      :missing => return none
-      :is_folder | :not_file => fail damaged(path)
-      else => fail Unusable { message: "can't read {e}" }
-    }
+  {
+    found = try io.stat(file_in(path))
+    if found.kind is not :file { fail damaged(path) }  // Reading a named pipe would never end.
+    io.read(file_in(path))
+  } catch io.Error(e) {
+    fail Unusable { message: "can't read {e}" }
   }
 }
 
