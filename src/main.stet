@@ -12,10 +12,11 @@ import ./view
 
 // Peddle cheese across a marsh of troll bridges, and earn a boat in ten days.
 //
-// Every move is saved, and the next start resumes the game. On the board, n starts a new marsh, a
-// starts this one again, l shows the log of past games, and q quits.
+// Every move is saved, and the next start resumes the game.
+//
+// Press n for a new marsh, a for this one again, l for the log, and q to quit.
 data Options {
-  seed: Int?,        // replay the marsh with this number. If another is under way, it asks first
+  seed: Int?,        // replay this marsh, asking first if another is under way
   saves: cli.File?,  // keep the game and the log here, and not in ~/.price-of-bridges
 }
 

@@ -311,7 +311,8 @@ test "with no home folder, it suggests --saves and makes nothing" with scenarios
 
 test "--help and the help page tell of saving, giving up and the log" with scenarios {
   scenarios.run(main.main, autostart: false, () => {
-    usage = unwrapped(run_command("--help").stdout)
+    usage = run_command("--help").stdout
+    expect usage.lines().all(line => line.size <= 80)
     expect usage.contains("--saves DIR") and usage.contains(".price-of-bridges")
     for help in [usage, screen(sit_down())] {
       expect ["is saved", "new marsh", "again", "the log"].all(text => help.contains(text))
