@@ -1,7 +1,7 @@
 // The state of the interface around a game.
 import ./delta { Crossing, Footbridge }
 import ./game { Game, Move, Refusal }
-import ./logbook { Logbook }
+import ./logbook { Entry, Logbook, outcome_of }
 import ./marsh { is_bank }
 import ./news
 import ./saved { Saved, UnderWay }
@@ -37,6 +37,9 @@ pub fn App.new(seed: Int) -> App { App { seed, game: Game.new(seed) } }
 // How a sitting begins. `spare_seed` is for when she has neither chosen a marsh nor left a game
 // under way.
 pub fn App.open(take saved: Saved, chosen_seed: Int?, spare_seed: Int) -> App {
+  // Whatever seed she chose, nothing is lost or changed, and no game that ended comes back.
+  claim identical(result.to_saved(), old saved)
+
   kept = saved.under_way
     else return App { ..App.new(chosen_seed else spare_seed), log: saved.log, page: :help }
 
@@ -51,6 +54,16 @@ pub fn App.open(take saved: Saved, chosen_seed: Int?, spare_seed: Int) -> App {
 }
 
 pub fn App.to_saved(self) -> Saved {
+  claim result.log == @log
+  claim if result.under_way is some(kept) {
+    identical(kept.game, @game)
+      and kept.seed == @seed
+      and kept.marsh_news == @marsh_news
+      and @game.ending() is none
+  } else {
+    not @game.is_under_way()
+  }
+
   if not @game.is_under_way() { return Saved { log: @log } }
   Saved { under_way: UnderWay { seed: @seed, game: @game, marsh_news: @marsh_news }, log: @log }
 }
@@ -66,11 +79,21 @@ pub fn random_seed() -> Int { Random.below(random_seeds) }
 
 // Opens a new board, unless she would have to give up a game for it.
 pub fn App.ask_to_start(edit self, seed: Int) {
+  // Until she agrees, there's no change to what's saved.
+  claim identical(@to_saved(), (old self).to_saved())
+
   if @game.is_under_way() { @question = :give_up(seed) } else { @start(seed) }
 }
 
 // Opens a new board, and gives up any game that's under way.
 pub fn App.start(edit self, seed: Int) {
+  claim @seed == seed and not @game.is_under_way()
+  claim if (old @game).is_under_way() {
+    has_logged(old @log, @log, old @seed, old @game) and @saving == :due
+  } else {
+    @log == old @log and @saving == old @saving
+  }
+
   if @game.is_under_way() {
     @log.record(@seed, @game)
     @saving = :due
@@ -92,6 +115,15 @@ pub fn App.play(edit self, move: Move, repeats: Bool = false) {
   // It refuses just what the rules do, and repeats a move until they refuse it.
   claim @is_refusal == ((old @game).after(move) is none)
   claim if repeats { @game.after(move) is none } else { has_tried(old self, self, move) }
+
+  // Every move that counts leaves a save due, and the game either under way or logged, but not
+  // both.
+  claim @saving == if @is_refusal { old @saving } else { :due }
+  claim if @is_refusal or @game.is_under_way() {
+    @log == old @log
+  } else {
+    @game.ending() is not none and has_logged(old @log, @log, old @seed, @game)
+  }
 
   before = copy @game
   @game.play(move) catch refusal { return @refuse(refusal) }
@@ -144,4 +176,9 @@ spec fn has_tried(was: App, now: App, move: Move) -> Bool {
   } else {
     now.is_refusal
   }
+}
+
+// The log has gained this game, once, and has kept all that it had.
+spec fn has_logged(was: Logbook, now: Logbook, seed: Int, played: Game) -> Bool {
+  now.entries == was.entries + [Entry { seed, outcome: outcome_of(played) }]
 }

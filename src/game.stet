@@ -53,6 +53,7 @@ pub type Game {
   claim @purse == starting_purse + @earned - @spent_on_cheese - @spent_on_tolls - @spent_on_timber
   claim @marsh.trolls.sum(keeper => keeper.from_peddler) == @spent_on_tolls
   claim @pack.size <= pack_room
+  claim @pack.is_empty() or @spent_on_cheese > 0
   claim @marsh.has_her_on(@island)
 
 pub Game is Bytes
@@ -80,6 +81,9 @@ pub fn Game.wheels_of(self, cheese: Cheese) -> Size { @pack.count(wheel => wheel
 pub fn Game.play(edit self, move: Move) {
   claim if fails { identical(self, old self) }
   claim if (old self).ending() is not none { fails }
+
+  // A game is under way from its first move until it ends.
+  claim if succeeds { @is_under_way() == (@ending() is none) }
 
   // While the game lasts, she's refused just when the move isn't open to her or she can't pay.
   claim if (old self).ending() is none {

@@ -12,6 +12,13 @@ pub data Logbook { entries: List<Entry> = [] }
 
 // How this game goes down in the log if it's played no further.
 pub fn outcome_of(played: Game) -> Outcome {
+  claim match result {
+    :boat(time) => played.purse >= 1500 and time == played.last_earned_at
+    :short(coins) =>
+      coins > 0 and played.purse + coins == 1500 and played.marsh.time.minutes >= 6000
+    :gave_up(day) => played.purse < 1500 and day < 10 and day == played.marsh.time.minutes / 600
+  }
+
   match played.ending() {
     some(:boat) => :boat(played.last_earned_at)
     some(:out_of_time) => :short(boat_price - played.purse)
@@ -25,7 +32,11 @@ pub fn Logbook.record(edit self, seed: Int, played: Game) {
 
 pub fn Logbook.wins(self) -> Size { @entries.count(entry => entry.outcome is :boat(_)) }
 
-pub fn Logbook.best(self, seed: Int) -> Time? { earliest_win(@entries, seed) }
+pub fn Logbook.best(self, seed: Int) -> Time? {
+  claim is_earliest_win(result, @entries, seed)
+
+  earliest_win(@entries, seed)
+}
 
 // Whether the latest game beat an older win on its marsh.
 pub fn Logbook.has_new_best(self) -> Bool {
@@ -35,8 +46,12 @@ pub fn Logbook.has_new_best(self) -> Bool {
 }
 
 fn earliest_win(entries: [Entry], seed: Int) -> Time? {
+  claim is_earliest_win(result, entries, seed)
+
   var earliest: Time? = none
-  for entry in entries {
+  for at, entry in entries {
+    invariant is_earliest_win(earliest, entries[..at], seed)
+
     if entry.seed == seed and entry.outcome is :boat(time) {
       if earliest is some(best) and best.minutes <= time.minutes { continue }
       earliest = time
@@ -44,4 +59,14 @@ fn earliest_win(entries: [Entry], seed: Int) -> Time? {
   }
 
   earliest
+}
+
+// She won this marsh at that time and never sooner, or if it's none, she has never won it.
+spec fn is_earliest_win(best: Time?, entries: [Entry], seed: Int) -> Bool {
+  (if best is some(time) { entries.has(Entry { seed, outcome: :boat(time) }) } else { true })
+    and every entry in entries {
+      if entry.seed == seed and entry.outcome is :boat(other) {
+        best is some(time) and time.minutes <= other.minutes
+      }
+    }
 }

@@ -230,7 +230,7 @@ fn Marsh.signs_near(self, bridge: Bridge) -> Signs {
   signs
 }
 
-// The terms that the claims use. None of this runs.
+// The terms that the claims use.
 
 pub spec fn same_tolls(before: [Troll; bridge_count], after: [Troll; bridge_count]) -> Bool {
   every at in 0..bridge_count { after[at].toll == before[at].toll }
@@ -263,9 +263,10 @@ pub spec fn sighting(bridge: Bridge, island: Island, time: Time) -> Sighting? {
   if is_bank(island, bridge.banks) { Sighting { bank: island, time } } else { none }
 }
 
-// No troll believes that she's on his far bank while she stands on this one.
+// No troll believes that she's on his far bank while she stands on this one. It goes over a list,
+// so that a saved game can be tested for it as it's read.
 pub spec fn Marsh.has_her_on(self, island: Island) -> Bool {
-  every bridge: Bridge {
+  every bridge in Bridge.all {
     if is_bank(island, bridge.banks) { @troll(bridge).knows_she_is_on(island) }
   }
 }

@@ -34,3 +34,18 @@ fn unsealed(contents: [u8]) -> [u8]? {
   body = rest[4..]
   if crc.crc32(0, body) == checksum { body } else { none }
 }
+
+// A save that has had any one byte changed is refused.
+pub fn changed_byte_is_caught(take contents: List<u8>, at: Size, byte: u8) -> Bool {
+  proved require at < contents.size and contents[at] != byte
+  claim result
+
+  if Saved.decode(contents) is none { return true }
+  spec body = contents[heading.size + 4..]
+  if at >= heading.size + 4 {
+    proof crc.crc32_shows_change(0, body, at - heading.size - 4, byte)
+  }
+
+  contents[at] = byte
+  Saved.decode(contents) is none
+}
