@@ -1,3 +1,4 @@
+import codec
 import ./logbook { Entry }
 import ./players { canny }
 
@@ -40,4 +41,22 @@ test "another program's file is refused" {
   expect Saved.decode(each("\{}", "a list of things to buy at the market\n")) is none
   expect Saved.decode(bytes.encode(Saved {})) is none
   expect Saved.decode(sealed("not a game")) is none
+}
+
+// The first version that saved wrote this, for marsh 1 and the keys b a y B → c c w.
+const first_save = "VGhlIFByaWNlIG9mIEJyaWRnZXMKFgc+d4IAboZ+gavtoQIIgenswTbMAAGDTpXp7Pf1ikAV"
+  + "NzqzXkFosHBvjYmbE5+OraTaGBgJZsA6mMA6mMA6mMA6mMA6mMA6mACFog2FX9jGbMjp92Qf"
+  + "mBZnpVezw5UfzHXsiesyGVofW1eBsp9TelwfpoLxSPq+V+apDLoE+R1rR+1MVWrChmWHuqao"
+  + "qHzGEfOw8wkDBQaCAhXYxsDnmoFSaBQAwFmPwGAOAAPgBQMDAQOCAhXYxsDnmoFSaBQAwIo7"
+  + "wKLxAQDgBAkDAQmCAhXYxsDnmoFSaBQAwIo7wKLxAQDgBAADAQDgAMDV9MC1hgEA4AIGAwEG"
+  + "4ADA1fTAovEBAOAEAAMBAOAAwIo7wLWGAQDgAgADAQDgAMBZj8C1hgEA4AIMAwEM4ADAWY/A"
+  + "ovEBAOAEBgMBBuAAwNX0wKLxAQDgBIFSaBg8QwAAABgqgVJoFIKeqXzdasCoF8D/osDnmsBA"
+  + "DsBIosBOTsCoF8D/osDnmsBADmJjAMDnmsA6mAIWwOeaAwFSR3JlZWRpZXI6IEdydWIgKzIu"
+
+test "a save from the first version still opens" {
+  saved =
+    Saved.decode(codec.from_base64(first_save) else panic("it's base64")) else panic("refused")
+  expect saved.log.entries == [Entry { seed: 1, outcome: :gave_up(0) }]
+  kept = saved.under_way else panic("a game was under way")
+  expect kept.seed == 1 and kept.game.purse == 22 and kept.marsh_news == "Greedier: Grub +2."
 }
