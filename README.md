@@ -2,8 +2,9 @@
 A terminal game. You peddle cheese across nine islands joined by troll bridges, and have ten market days to save 1,500 coins for a boat. Every hour each troll revises his toll from his takings, the signs nearby and what he has seen you do. Pay him and he asks for more. So go the long way round to fake indifference, wade a ford at low water, or repair a free footbridge and start a price war.
 
     stet build
-    tmp/main             # a new marsh
-    tmp/main --seed 7    # the same marsh every time
+    tmp/main               # the game that you left, or else a new marsh
+    tmp/main --seed 7      # the same marsh every time
+    tmp/main --saves DIR   # keep the game and the log in another folder
 
 It needs a UTF-8 terminal of at least 80 by 24. Time passes only when you move, and the first page explains the rules.
 
@@ -15,7 +16,18 @@ It needs a UTF-8 terminal of at least 80 by 24. Time passes only when you move, 
 | `b`, `B` | At a dairy, buy one wheel, or as many as you can |
 | `c`, `s`, `m` | Sell a wheel of curd, smoked or marbled. A capital sells all of it |
 | `w`, `o` | Wait for the hour to change, or do an hour's odd jobs |
-| `t`, `?`, `q` | The trolls' takings, help, quit |
+| `n`, `a` | Start a new marsh, or this one again |
+| `t`, `l`, `?`, `q` | The trolls' takings, the log, help, quit |
+
+## Saving, and the log
+Each move is saved before the screen shows it, so you can quit, press Ctrl-C or close the terminal, and the next start resumes your game. One game is under way at a time, from its first move until it ends. `n`, `a` and a different `--seed` ask before they give it up.
+
+The log counts every game that has ended, and lists the latest fifteen. Each ending gives your best on that marsh, if you've ever won it: the earliest that you began a winning move.
+
+Both are kept in the file price-of-bridges.save, in the folder `.price-of-bridges` in your home folder, or in the one that `--saves` names. The folder is made if it's missing, and the program can touch nothing outside it.
+
+- If there's no folder that it can make or read, if what's saved is damaged, or if another copy is already running there, the program says so in one line, changes nothing and exits with 1. To start afresh after damage, remove the file that it names. The log goes with it.
+- If a save fails during play, the move stands, and the board or the ending says "Not saved". Each later move tries again, and so does `q`, which asks before quitting if that fails too. The first save that works catches up on everything.
 
 ## What's proved
 - **Trolls can't see your purse.** Two peddlers with any purses and packs, who make the same move from the same place in the same marsh, leave every troll in the same state. Buying and selling change nothing for any troll.
@@ -34,14 +46,20 @@ It needs a UTF-8 terminal of at least 80 by 24. Time passes only when you move, 
 - **A move is refused just when it should be:** the game is over, you can't pay, you aren't at the right place, the way is closed or the planks already stand, or your pack is too full or lacks that cheese. When the tide is low is only tested. A move that's refused changes nothing in the game.
 - **The interface refuses no move that the rules allow.** Once a key has chosen a single move, just that move is made. One that repeats goes on until the rules refuse it. Which move a key chooses, and what the repeats add up to, are only tested.
 - **A repair raises that footbridge and no other,** and it stands for exactly ten changes of the hour.
-- **You win just when your purse holds 1,500 coins or more,** and otherwise lose just when ten days have passed. A win counts for the day on which you began the winning move. Each move takes the time that NOTES.md gives it.
+- **You win just when your purse holds 1,500 coins or more,** and otherwise lose just when ten days have passed. A win counts for the time at which you began the winning move. Each move takes the time that NOTES.md gives it.
+- **A game goes in the log once, just when a move ends it or you give it up,** with its marsh and how it ended, and the older entries stay as they were. What's handed over for saving has the whole log, and the whole game from its first move until it ends, but never after. Writing it and reading it back are only tested.
+- **Starting with any seed, or asking for a new board, changes neither the game under way nor the log.** That only `y` then gives the game up is only tested.
+- **Your best on a marsh is your earliest win there in the whole log.** Whether it's called a new best is only tested.
+- **A save with any one byte changed is never read as a game.** Other damage, and what the program then says, are only tested.
 
-The proofs are about the rules, and stop short of the keys and the screen. They cover moves that finish: that none crashes or hangs is only tested. Overflow, and the lookups that find a villager's route, are checked at run time.
+The proofs are about the rules, and stop short of the keys, the screen and the disk. They cover moves that finish: that none crashes or hangs is only tested. Overflow, and the lookups that find a villager's route, are checked at run time.
 
 ## What's only tested
 Besides the jobs named above: how far a toll moves for any other reason, and the order of the markets. Whole games are compared, move by move, with a plain version of the rules in src/model.tests. It shares the map, the seed's draws and the villagers' choice of route with the real game, and the routes have tests of their own.
 
 The keys and the screen are tested through whole games, including that the chart's signs and the list of ways out show the toll that you pay. Each move's key is also pressed on every island with every possible load of cheese, and has to make the move that the help gives it. The board's times for planks and tides are tested at every moment of the ten days, against when the way really opens or closes. The balance is tested too: on eight marshes, a simple player who uses detours, fords and repairs wins in the last three days, and one who takes the quickest way whatever it costs doesn't save half a boat. But a careful trader can win with no tricks, by spreading her custom over the trolls.
 
+Saving is tested on five whole games, each saved and resumed at every move beside a twin that never stops. The real program also runs on a simulated machine, with two copies at once, a full disk, and a folder that's moved away during play. There a kill, a power cut or a disk error strikes during the save of a first move, a later move, a last move and giving up. The next start has to find the game and the log as they were just before or just after it, and after it if the screen showed it with no warning.
+
 ## The code
-src/game.stet has the peddler's moves, src/marsh.stet the world around her, and src/troll.stet one troll's mind. src/view.stet has the layout and the keys. NOTES.md lists the rules.
+src/game.stet has the peddler's moves, src/marsh.stet the world around her, and src/troll.stet one troll's mind. src/view.stet has the layout and the keys. src/logbook.stet has the log, src/saved.stet what's saved, and src/folder.stet the disk. saved/ records the saved types, so run `stet accept` after changing one. NOTES.md lists the rules.
