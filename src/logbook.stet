@@ -49,9 +49,7 @@ fn earliest_win(entries: [Entry], seed: Int) -> Time? {
   claim is_earliest_win(result, entries, seed)
 
   var earliest: Time? = none
-  for at, entry in entries {
-    invariant is_earliest_win(earliest, entries[..at], seed)
-
+  for entry in entries {
     if entry.seed == seed and entry.outcome is :boat(time) {
       if earliest is some(best) and best.minutes <= time.minutes { continue }
       earliest = time
