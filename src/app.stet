@@ -116,14 +116,7 @@ pub fn App.play(edit self, move: Move, repeats: Bool = false) {
   claim @is_refusal == ((old @game).after(move) is none)
   claim if repeats { @game.after(move) is none } else { has_tried(old self, self, move) }
 
-  // Every move that counts leaves a save due, and the game either under way or logged, but not
-  // both.
-  claim @saving == if @is_refusal { old @saving } else { :due }
-  claim if @is_refusal or @game.is_under_way() {
-    @log == old @log
-  } else {
-    @game.ending() is not none and has_logged(old @log, @log, old @seed, @game)
-  }
+  claim has_kept_track(old self, self)
 
   before = copy @game
   @game.play(move) catch refusal { return @refuse(refusal) }
@@ -139,6 +132,7 @@ pub fn App.play(edit self, move: Move, repeats: Bool = false) {
 }
 
 pub fn App.cross(edit self, crossing: Crossing?) {
+  claim has_kept_track(old self, self)
   claim if @is_refusal { identical(@game, old @game) }
   claim if crossing is some(chosen) {
     has_tried(old self, self, :cross(chosen))
@@ -150,6 +144,7 @@ pub fn App.cross(edit self, crossing: Crossing?) {
 }
 
 pub fn App.repair(edit self) {
+  claim has_kept_track(old self, self)
   claim if @is_refusal { identical(@game, old @game) }
   claim every planks: Footbridge {
     if is_bank((old @game).island, planks.beside.banks) {
@@ -176,6 +171,17 @@ spec fn has_tried(was: App, now: App, move: Move) -> Bool {
   } else {
     now.is_refusal
   }
+}
+
+// A move that counts leaves a save due, and the game either under way or logged, but not both.
+spec fn has_kept_track(was: App, now: App) -> Bool {
+  now.seed == was.seed
+    and now.saving == (if now.is_refusal { was.saving } else { :due })
+    and if now.is_refusal or now.game.is_under_way() {
+      now.log == was.log
+    } else {
+      now.game.ending() is not none and has_logged(was.log, now.log, was.seed, now.game)
+    }
 }
 
 // The log has gained this game, once, and has kept all that it had.
