@@ -18,6 +18,8 @@ None.
 12. Stopping and resuming, anywhere and however often, changes nothing: the same moves give the same game, down to what each troll remembers.
 13. Every game whose end was saved is in the log exactly once, and can't be played on, whenever the program is killed.
 14. A saved game is never lost or replaced, until it ends or I agree to give it up.
+15. A trade and its taking back leave my purse, my pack and every price exactly as they were.
+16. Taking back never changes the clock, where I stand, or anything about a troll.
 
 ## Other rules
 - A day runs from 8:00 to 18:00. A move that runs past dusk ends the next morning.
@@ -36,16 +38,20 @@ None.
 - A standing footbridge's line says when it washes out, as in "Bears 2 wheels till 9:00." or "Bears 2 wheels till 10:00 tomorrow.", and is never cut off. For planks and tides alike, an ordinary dusk is "8:00 tomorrow". Planks that stand to the end of day 10 say "till dusk", and once the last low water is over the board says "No more low water".
 - She starts on Curdle with 40 coins, and her pack holds eight wheels. Trading takes no time, and dairies never run out.
 - Every island buys every cheese, for more the further it is from the dairy. The day's market pays half as much again, rounded down. Each sale takes a coin off that price until dawn, down to 1.
+- A trade is all that one key bought or sold. `u` takes back her trades, latest first and for free, as far back as the last move that took time. The accounts leave out a trade that's taken back.
+- The sale that wins the boat ends the game, so it can't be taken back (rules 5 and 13).
+- What she can take back is saved with the game (rule 12). In a save from before there was a `u`, the trades already made are final.
+- Taking back says "Taken back: you sold 8 wheels of curd for 18 coins." or "Taken back: you bought 1 wheel of marbled for 9 coins.", and then any of the hour's news that was showing. With nothing to take back, it's refused: "There's no trade to take back."
 - An odd job takes an hour and pays 2 coins in advance, so she's never stranded. One that wins her the boat does so on the day that she starts it, even in the last hour of day 10.
 - She wins the moment that her purse holds 1,500 coins, wherever she is. Unsold cheese counts for nothing.
 - A careful trader may win without a bluff, a ford or a repair, since shopping among the trolls is one way to outwit them.
 - The seed chooses the trolls' tempers, the markets' order and the villagers' errands. The map is always the same.
 - The hour's news is never cut off. If it needs the last row, the list of keys gives way.
-- A game is under way from its first move, even a purchase, until it ends. A refused move doesn't count. Each move is saved before the screen shows it, and so is giving up.
+- A game is under way from its first move, even a purchase that she takes back (rule 14), until it ends. A refused move doesn't count. Each move is saved before the screen shows it, and so are taking back and giving up.
 - Started with no seed or the saved game's, the program opens on that game's board, with "Welcome back to marsh 1." and any of the hour's news that was showing. With no game under way, it opens on the help.
 - With a game under way, `n`, `a` and a different `--seed` ask "Give up marsh 1 on day 3?" `y` ends it and opens the new board, `n` or Esc returns to it, and `q` quits and keeps it. No other key counts meanwhile. In a window that's too small, the question waits.
 - The log begins "Played 3, won 1", counting every game that has ever ended, and lists the latest fifteen, newest first. An empty one has "Played 0, won 0" and "No games yet."
 - A win's time is when she began the winning move, and her best on a marsh is her earliest win there. Both endings show it, counting this game. It's "A new best" only if it beat an older one, so neither a first win nor a tie is.
-- After a save fails, the board or the ending says "Not saved" until one succeeds, even in the next game. Each move tries again, as do giving up and `q`, which asks "Quit without saving?" if that fails too. A refused move and Ctrl-C don't try.
+- After a save fails, the board or the ending says "Not saved" until one succeeds, even in the next game. Each move tries again, as do taking back, giving up and `q`, which asks "Quit without saving?" if that fails too. A refused move and Ctrl-C don't try.
 - The folder is made only as the program starts, and a missing home folder is never made. If the folder goes during play, saves fail until there's one again that no other copy is using or has saved in.
 - Nothing is cut off at 80 by 24, even with the longest seed.
