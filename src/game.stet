@@ -34,8 +34,21 @@ pub type Refusal =
   | no_dairy
   | pack_full
   | none_to_sell(Cheese)
+  | no_trade
 
 pub type Ending = boat | out_of_time
+
+// All that a trade in one cheese can change, as it stood before the trade.
+pub data BeforeTrade {
+  cheese: Cheese,
+  pack: List<Cheese>,
+  purse: Size,
+  earned: Size,
+  last_earned_at: Time,
+  spent_on_cheese: Size,
+  // Here and today. The price doesn't tell this, since it stops falling at 1.
+  wheels_sold: Size,
+}
 
 pub type Game {
   pub readonly marsh: Marsh,
@@ -49,12 +62,25 @@ pub type Game {
   pub readonly spent_on_cheese: Size = 0,
   pub readonly spent_on_tolls: Size = 0,
   pub readonly spent_on_timber: Size = 0,
+  // The trades that she can still take back, oldest first.
+  pub readonly trades: List<BeforeTrade> = [],
+  // This stays true though she takes every trade back.
+  pub readonly has_traded: Bool = false,
 }
   claim @purse == starting_purse + @earned - @spent_on_cheese - @spent_on_tolls - @spent_on_timber
   claim @marsh.trolls.sum(keeper => keeper.from_peddler) == @spent_on_tolls
   claim @pack.size <= pack_room
   claim @pack.is_empty() or @spent_on_cheese > 0
   claim @marsh.has_her_on(@island)
+  claim @trades.is_empty() or @has_traded
+  // Taking a trade back can't break the rules above, or win the boat.
+  claim every was in @trades {
+    was.purse
+        == starting_purse + was.earned - was.spent_on_cheese - @spent_on_tolls - @spent_on_timber
+      and was.pack.size <= pack_room
+      and (was.pack.is_empty() or was.spent_on_cheese > 0)
+      and was.purse < boat_price
+  }
 
 pub Game is Bytes
 
@@ -71,9 +97,10 @@ pub fn Game.ending(self) -> Ending? {
 
 pub fn Game.is_over(self) -> Bool { @ending() is not none }
 
-// Her first move has to be a purchase, or else take some time.
+// Her first move has to be a purchase, or else take some time. In a save from before trades could
+// be taken back, only her spending shows a purchase.
 pub fn Game.is_under_way(self) -> Bool {
-  (@spent_on_cheese > 0 or @marsh.time.minutes > 0) and not @is_over()
+  (@has_traded or @spent_on_cheese > 0 or @marsh.time.minutes > 0) and not @is_over()
 }
 
 pub fn Game.wheels_of(self, cheese: Cheese) -> Size { @pack.count(wheel => wheel == cheese) }
@@ -218,6 +245,21 @@ pub fn Game.play(edit self, move: Move) {
     :wait => @marsh.pass(@marsh.time.minutes_to_bell())
     :odd_job => @do_odd_job()
   }
+
+  if move is not :buy | :sell(_) { @trades.clear() }
+}
+
+// Undoes her latest trade, and returns the cheese that it was in.
+pub fn Game.take_back(edit self) -> Cheese {
+  if @is_over() { fail Refusal.game_over }
+  was = @trades.pop() else fail Refusal.no_trade
+  @pack = was.pack
+  @purse = was.purse
+  @earned = was.earned
+  @last_earned_at = was.last_earned_at
+  @spent_on_cheese = was.spent_on_cheese
+  @market.rewind(@marsh.time.day(), @island, was.cheese, was.wheels_sold)
+  was.cheese
 }
 
 // Returns the game after this move, or none if it's refused.
@@ -257,6 +299,7 @@ fn Game.buy(edit self) {
   cheese = made_on(@island) else fail Refusal.no_dairy
   if @pack.size >= pack_room { fail Refusal.pack_full }
   if @shortfall(cheese.cost) is some(refusal) { fail refusal }
+  @begin_trade(cheese)
   spend(edit @purse, cheese.cost)
   @spent_on_cheese += cheese.cost
   @pack.push(cheese)
@@ -264,8 +307,22 @@ fn Game.buy(edit self) {
 
 fn Game.sell(edit self, cheese: Cheese) {
   at = @pack.find(cheese) else fail Refusal.none_to_sell(cheese)
+  @begin_trade(cheese)
   _ = @pack.remove(at)
   @earn(@market.sell(@marsh.time.day(), @island, cheese))
+}
+
+fn Game.begin_trade(edit self, cheese: Cheese) {
+  @has_traded = true
+  @trades.push(BeforeTrade {
+    cheese,
+    pack: @pack,
+    purse: @purse,
+    earned: @earned,
+    last_earned_at: @last_earned_at,
+    spent_on_cheese: @spent_on_cheese,
+    wheels_sold: @market.wheels_sold(@marsh.time.day(), @island, cheese),
+  })
 }
 
 fn Game.repair(edit self, footbridge: Footbridge) {

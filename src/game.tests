@@ -120,3 +120,49 @@ test "a sale in the last hour can win, but at dusk it's too late" {
   expect late.play(:sell(:curd)) fails :game_over
   expect late.ending() == :out_of_time
 }
+
+fn on_highmoot_with_curd() -> Game {
+  var game = Game.new(1)
+  for _ in 0..8 { game.play(:buy) }
+  game.play(:cross(:bridge(:grub)))
+  game
+}
+
+test "sales are taken back one by one, though the last few didn't move the price" {
+  var game = on_highmoot_with_curd(), earlier = List<Game>()
+  for _ in 0..8 {
+    earlier.push(game)
+    game.play(:sell(:curd))
+  }
+
+  for was in reverse earlier {
+    expect game.take_back() == :curd
+    expect bytes.encode(game) == bytes.encode(was)
+  }
+
+  expect game.take_back() fails :no_trade
+}
+
+test "a move that takes time makes her trades final, unless it's refused" {
+  var game = on_highmoot_with_curd()
+  for _ in 0..2 { game.play(:sell(:curd)) }
+  expect game.play(each(Move.cross(:ford(:north)), Move.repair(:south))) fails _
+  expect game.take_back() == :curd and game.purse == 18
+
+  game.play(each(Move.cross(:bridge(:grub)), Move.wait, Move.odd_job, Move.repair(:north)))
+  expect game.take_back() fails :no_trade
+}
+
+test "a game stays under way when its only move is taken back" {
+  var game = Game.new(1)
+  game.play(:buy)
+  expect game.take_back() == :curd
+  expect game.purse == 40 and game.spent_on_cheese == 0 and game.is_under_way()
+}
+
+test "the sale that wins the boat can't be taken back" {
+  var game = Game { ..Game.new(1), purse: 1497, earned: 1460, spent_on_cheese: 3, pack: [:curd] }
+  game.play(:sell(:curd))
+  expect game.take_back() fails :game_over
+  expect game.ending() == :boat
+}

@@ -37,7 +37,11 @@ pub fn made_on(island: Island) -> Cheese? {
 pub fn Market.price(self, day: Size, island: Island, cheese: Cheese) -> Size {
   usual = cheese.cost + cheese.markup * island.steps_to(cheese.dairy)
   opening = if @calendar.get(day) == island { usual * 3 / 2 } else { usual }
-  max(opening - (@sold.get((day, island, cheese)) else 0), 1)
+  max(opening - @wheels_sold(day, island, cheese), 1)
+}
+
+pub fn Market.wheels_sold(self, day: Size, island: Island, cheese: Cheese) -> Size {
+  @sold.get((day, island, cheese)) else 0
 }
 
 // Sells one wheel, and returns what it fetched.
@@ -45,4 +49,10 @@ pub fn Market.sell(edit self, day: Size, island: Island, cheese: Cheese) -> Size
   price = @price(day, island, cheese)
   @sold.get_or_insert((day, island, cheese), 0) += 1
   price
+}
+
+// Forgets all but the first `wheels` sales of this cheese, on this day and island.
+pub fn Market.rewind(edit self, day: Size, island: Island, cheese: Cheese, wheels: Size) {
+  key = (day, island, cheese)
+  if wheels == 0 { @sold.swap_remove(key) } else { @sold[key] = wheels }
 }

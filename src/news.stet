@@ -86,6 +86,7 @@ pub fn of_refusal(refusal: Refusal) -> Text {
     :no_dairy => "There's no dairy here."
     :pack_full => "Your pack is full."
     :none_to_sell(cheese) => "You have no {cheese.title} to sell."
+    :no_trade => "There's no trade to take back."
     :too_dear(price) => "That costs {coins(price)}, which you don't have."
   }
 }

@@ -60,3 +60,24 @@ test "a save from the first version still opens" {
   kept = saved.under_way else panic("a game was under way")
   expect kept.seed == 1 and kept.game.purse == 22 and kept.marsh_news == "Greedier: Grub +2."
 }
+
+// The last version with no taking back wrote this, for marsh 1 and the key b.
+const save_of_one_purchase =
+  "VGhlIFByaWNlIG9mIEJyaWRnZXMKULje8oIAboZ+gavtYINOlens9/WKQBU3OrNeQWiwcG+N"
+    + "iZsTn46tpNoDAGHAOpgAhaINhV/YxmzI6fdkHxvCPaI8+rnBH4avyfpRwUKKHwv4U58JM+Zr"
+    + "H7oqmV9xcFkpqQy6BPkda0ftTFVqwoZlh7qmqKh8xhHzsPMAAwEA4ADAWY/AIy8AAOADAAMB"
+    + "AOAAwIo7wCMvAADgAwADAQDgAMCKO8AjLwAA4AMAAwEA4ADA1fTAIy8AAOADAAMBAOAAwNX0"
+    + "wCMvAADgAwADAQDgAMCKO8AjLwAA4AMAAwEA4ADAWY/AIy8AAOADAAMBAOAAwFmPwCMvAADg"
+    + "AwADAQDgAMDV9MAjLwAA4AOBUmgAQwAAAACBUmgAgp6pfN1qwKgXwP+iwOeawEAOwEiiwE5O"
+    + "wKgXwP+iwOeawEAOYBglwEkMAAFA"
+
+test "an older save of one purchase is still under way, and that purchase is final" {
+  contents = codec.from_base64(save_of_one_purchase) else panic("it's base64")
+  var played = (Saved.decode(contents)?.under_way else panic("it was under way")).game
+  expect played.purse == 37 and played.is_under_way()
+  expect played.take_back() fails :no_trade
+
+  played.play(:buy)
+  expect played.take_back() == :curd and played.purse == 37
+  expect played.take_back() fails :no_trade
+}
