@@ -119,9 +119,10 @@ pub fn App.play(edit self, move: Move, repeats: Bool = false) {
   claim has_kept_track(old self, self)
 
   before = copy @game
-  @game.play(move) catch refusal { return @refuse(refusal) }
-  while repeats {
-    @game.play(move) catch _ { break }
+  {
+    if repeats { @game.play_repeatedly(move) } else { @game.play(move) }
+  } catch refusal {
+    return @refuse(refusal)
   }
 
   @message = news.of_move(move, before, @game)
@@ -157,6 +158,14 @@ pub fn App.repair(edit self) {
   } else {
     @refuse(:not_from_here)
   }
+}
+
+pub fn App.take_back(edit self) {
+  traded = copy @game
+  cheese = @game.take_back() catch refusal { return @refuse(refusal) }
+  @message = news.of_taking_back(cheese, traded, @game)
+  @is_refusal = false
+  @saving = :due
 }
 
 fn App.refuse(edit self, refusal: Refusal) {

@@ -249,6 +249,16 @@ pub fn Game.play(edit self, move: Move) {
   if move is not :buy | :sell(_) { @trades.clear() }
 }
 
+// Makes the move as many times as the rules allow. All that it buys or sells is one trade.
+pub fn Game.play_repeatedly(edit self, move: Move) {
+  @play(move)
+  trades = @trades.size
+  loop {
+    @play(move) catch _ { break }
+    @trades.truncate(trades)
+  }
+}
+
 // Undoes her latest trade, and returns the cheese that it was in.
 pub fn Game.take_back(edit self) -> Cheese {
   if @is_over() { fail Refusal.game_over }

@@ -1,27 +1,37 @@
 // Tells the player what a move did, by comparing the game before and after it.
 import ./delta { Bridge, Crossing, Footbridge }
 import ./game { Game, Move, Refusal, footbridge_load, odd_job_wage }
-import ./market { made_on }
+import ./market { Cheese, made_on }
 
 fn coins(count: Int) -> Text { count.with_noun("coin", "coins") }
 
 fn wheels(count: Int) -> Text { count.with_noun("wheel", "wheels") }
 
+fn money(before: Game, after: Game) -> Text { coins((after.purse - before.purse).abs()) }
+
+fn deal(cheese: Cheese, before: Game, after: Game) -> Text {
+  load = wheels((after.pack.size - before.pack.size).abs())
+  "{load} of {cheese.title} for {money(before, after)}"
+}
+
 // The move may have been made several times, as when she fills her pack.
 pub fn of_move(move: Move, before: Game, after: Game) -> Text {
-  money = coins((after.purse - before.purse).abs())
-  load = wheels((after.pack.size - before.pack.size).abs())
   match move {
-    :cross(crossing) => "You {manner(crossing, money)}."
+    :cross(crossing) => "You {manner(crossing, money(before, after))}."
     :buy => {
       cheese = made_on(after.island) else panic("she bought at a dairy")
-      "You buy {load} of {cheese.title} for {money}."
+      "You buy {deal(cheese, before, after)}."
     }
-    :sell(cheese) => "You sell {load} of {cheese.title} for {money}."
+    :sell(cheese) => "You sell {deal(cheese, before, after)}."
     :repair(planks) => "You lay new planks and put up a sign: FREE. {planks.beside.troll} glowers."
     :wait => "You sit on your pack and look as if you had all day."
     :odd_job => "You gut eels for an hour, and earn {coins(odd_job_wage)}."
   }
+}
+
+pub fn of_taking_back(cheese: Cheese, traded: Game, restored: Game) -> Text {
+  verb = if traded.pack.size > restored.pack.size { "bought" } else { "sold" }
+  "Taken back: you {verb} {deal(cheese, restored, traded)}."
 }
 
 fn manner(crossing: Crossing, toll: Str) -> Text {

@@ -144,6 +144,7 @@ fn handle_moves(edit state: App) {
 
   if ui.is_pressed(:char('b')) { state.play(:buy) }
   if ui.is_pressed(:char('B')) { state.play(:buy, repeats: true) }
+  if ui.is_pressed(:char('u')) { state.take_back() }
   if ui.is_pressed(:char('f')) { state.cross(state.game.island.ford()) }
   if ui.is_pressed(:char('p')) {
     state.cross(state.game.island.footbridge().map(planks => :footbridge(planks)))

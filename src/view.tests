@@ -335,7 +335,7 @@ test "no move is made behind the takings, the log, a question or the ending" {
     can_save: false,
   )
   before = copy state.game
-  _ = type_into(edit state, each(right, down, "f", "b", "B", "c", "C", "w", "o"))
+  _ = type_into(edit state, each(right, down, "f", "b", "B", "c", "C", "u", "w", "o"))
   expect state.game.purse == before.purse and state.game.marsh.time == before.marsh.time
 }
 
@@ -373,12 +373,12 @@ test "a plays the same marsh again, and n draws another" {
 }
 
 test "n and a ask first once she has made a move, even a purchase that she sold again" {
-  (keys, day) = each(("b", 1), ("bc", 1), ("o", 1), (right, 1), ("w".repeat(20), 3))
+  (keys, day) = each(("b", 1), ("bc", 1), ("bu", 1), ("o", 1), (right, 1), ("w".repeat(20), 3))
   expect screen_after("{keys}{each("n", "a")}").contains("Give up marsh 1 on day {day}?")
 }
 
 test "n and a ask nothing and log nothing if every move so far was refused" {
-  keys = "{each("", left, "cf")}{each("n", "a")}"
+  keys = "{each("", left, "cf", "u")}{each("n", "a")}"
   expect not screen_after(keys).contains("Give up")
   expect screen_after("{keys}l").contains("No games yet.")
 }
@@ -589,8 +589,17 @@ test "the fullest ending fits" {
   expect not screen.contains("…")
 }
 
-test "each move and each game given up is saved once, and no other key saves" {
-  (keys, saves) = each(("\r?tll{left}cna", 0), ("B", 1), ("wocan", 2), ("bay", 2), ("baya", 2))
+test "each move, taking back and game given up is saved once, and no other key saves" {
+  (keys, saves) = each(
+    ("\r?tll{left}cna", 0),
+    ("B", 1),
+    ("wocan", 2),
+    ("bay", 2),
+    ("baya", 2),
+    ("u", 0),
+    ("Buu", 2),
+    ("bwu", 2),
+  )
   can_save = each(true, false)
   var state = App.new(1), session = ui.Session.new((80, 24)), tries = 0
   session.send_keys(keys)
