@@ -15,6 +15,7 @@ It needs a UTF-8 terminal of at least 80 by 24. Time passes only when you move, 
 | `r` | Repair the footbridge |
 | `b`, `B` | At a dairy, buy one wheel, or as many as you can |
 | `c`, `s`, `m` | Sell a wheel of curd, smoked or marbled. A capital sells all of it |
+| `u` | Take back your latest trade, which is all that one key bought or sold. Each further `u` takes back the one before, as far back as the last move that took time |
 | `w`, `o` | Wait for the hour to change, or do an hour's odd jobs |
 | `n`, `a` | Start a new marsh, or this one again |
 | `t`, `l`, `?`, `q` | The trolls' takings, the log, help, quit |

@@ -37,6 +37,7 @@ const keys = [
   "w       wait for the hour to change   o      work an hour for {odd_job_wage} coins",
   "n       start a new marsh             l      see the log of past games",
   "a       start this marsh again        q      quit",
+  "u       take back your latest trade, if no time has passed since",
 ]
 
 const boat = [
@@ -74,7 +75,6 @@ pub fn help() {
       "You peddle cheese. You have {market_days} market days to save {boat_price} coins for a boat.",
       style: strong,
     )
-    ui.label("")
     for (topic, text) in advice {
       ui.row(() => {
         ui.label(topic, style: golden, width: :fixed(7))

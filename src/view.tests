@@ -300,6 +300,18 @@ test "the help fits on its page, and no move is made behind it" {
   expect island_after("?{right}") == :curdle and island_after("?\r{right}") == :highmoot
 }
 
+test "the help gives u, and still has room for all the rest" {
+  help = page_lines(screen_after("?"))
+  expect help[1].starts_with("You peddle cheese.")
+  expect help[11] == "custom for a day, and starts a price war (!)."
+  expect help[19..23] == [
+    "a start this marsh again q quit",
+    "u take back your latest trade, if no time has passed since",
+    "Every move is saved for next time. n and a ask before giving up a game.",
+    "Enter or Esc: to the marsh",
+  ]
+}
+
 test "t shows where her tolls went" {
   lines = screen_after("{right}t").lines().map(line => line.words().list().join(" "))
   expect lines.has("│ Grub shrewd 3 3 0 │") and lines.has("│ Paid 3 0 │")
