@@ -137,10 +137,19 @@ test "whenever a kill, a power cut or a disk error comes, no game is lost or log
   last_hour = "Day 10 of 10 17:00 No more low water Purse 40 Boat 1500"
 
   // Each step's keys and what they show. It leads from one of the states to the next.
-  steps = [("b", "Purse 37"), ("w", "1463 short"), ("ab", "Purse 37"), ("ay", "Purse 40")]
+  steps = [
+    ("b", "Purse 37"),
+    ("w", "1463 short"),
+    ("ab", "Purse 37"),
+    ("u", "Taken back"),
+    ("b", "Purse 37"),
+    ("ay", "Purse 40"),
+  ]
   states: List<List<Text>> = [
     [last_hour, "Played 0, won 0", "No games yet."],
     [last_hour.replace("40", "37"), "Played 0, won 0", "No games yet."],
+    [fresh, "Played 1, won 0", lost],
+    [bought, "Played 1, won 0", lost],
     [fresh, "Played 1, won 0", lost],
     [bought, "Played 1, won 0", lost],
     [fresh, "Played 2, won 0", given_up, lost],
@@ -430,5 +439,54 @@ test "the accounts leave out a trade that was taken back" with scenarios {
 test "a new board has nothing to take back" with scenarios {
   scenarios.run(main.main, autostart: false, () => {
     check_shows(first_board(), "B>cayu", [no_trade, "Purse 40", "Pack 0/8 0 0 0"])
+  })
+}
+
+test "a kill loses neither what she can take back nor what she has taken back" with scenarios {
+  scenarios.run(main.main, autostart: false, () => {
+    var sitting = first_board()
+    _ = press(sitting, "B>wccC")
+    for (sale, purse) in [
+      ("6 wheels of curd for 9 coins", 22),
+      ("1 wheel of curd for 4 coins", 18),
+      ("1 wheel of curd for 5 coins", 13),
+    ] {
+      sitting = kill_and_restart(sitting)
+      check_shows(sitting, "u", ["you sold {sale}. Greedier: Grub +2.", "Purse {purse}"])
+    }
+
+    check_shows(kill_and_restart(sitting), "u", [no_trade, "Purse 13", "Highmoot 5 12 12"])
+  })
+}
+
+test "a game whose only move was taken back is kept until she gives it up" with scenarios {
+  scenarios.run(main.main, autostart: false, () => {
+    quit(first_board(), "Buq")
+    sitting = sit_down()
+    check_shows(sitting, "", ["Welcome back to marsh 1.", "Purse 40"])
+    check_shows(sitting, "a", ["Give up marsh 1 on day 1?"])
+    expect log_lines(press(sitting, "yl")) == ["Played 1, won 0", "Marsh 1: gave up on day 1"]
+  })
+}
+
+test "taking back stands though its save fails, and tries again after one" with scenarios {
+  scenarios.run(main.main, autostart: false, () => {
+    sitting = first_board()
+    _ = press(sitting, "B>ccc")
+    set_disk_fault(:full)
+    check_shows(sitting, "u", ["Not saved", "Purse 22"])
+    set_disk_fault(:ok)
+    expect not press(sitting, "u").contains("Not saved")
+    check_shows(kill_and_restart(sitting), "", ["Purse 18"])
+  })
+}
+
+test "u does nothing at the ending, though a sale won the boat" with scenarios {
+  scenarios.run(main.main, autostart: false, () => {
+    sitting = sit_down("--seed 2")
+    ending = press(sitting, "\r{winning_keys}")
+    expect ending.contains("A boat of your own") and press(sitting, "u") == ending
+    expect log_lines(press(kill_and_restart(sitting), "l"))
+      == ["Played 1, won 1", "Marsh 2: boat on day 8 at 17:00"]
   })
 }

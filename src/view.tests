@@ -538,6 +538,10 @@ test "however busy the hour, the board tells all that happened" (seed: Int) {
     // planks and started every price war.
     state.marsh_news = news.of_marsh(first_morning, state.game)
     expect unwrapped(type_into(edit state, "")).contains("{state.message} {state.marsh_news}")
+
+    var regretful = copy state
+    screen = unwrapped(type_into(edit regretful, "u"))
+    expect screen.contains("{regretful.message} {state.marsh_news}")
   }
 }
 
@@ -569,6 +573,26 @@ test "stopping and resuming after every move of a game changes nothing" {
 
   check_same_game(restless, steady)
   check_same_game(resumed(restless), App { ..App.new(seed), log: steady.log })
+}
+
+test "stopping and resuming after every key changes nothing that u does" {
+  seed = each(0, 1, 158)
+  var steady = App.new(seed), restless = App.new(seed), rng = random.stream(seed, 2)
+  while not steady.game.is_over() {
+    restless = resumed(restless)
+    check_same_game(restless, steady)
+    move = rowdy_move(edit rng, steady.game)
+    keys = if rng.chance(0.2) {
+      "u"
+    } else if move is :buy | :sell(_) and rng.chance(0.3) {
+      key_for(steady.game, move).upper_ascii()
+    } else {
+      key_for(steady.game, move)
+    }
+
+    // Before her first move, a sitting opens on the help.
+    expect type_into(edit restless, "\r{keys}") == type_into(edit steady, keys)
+  }
 }
 
 test "the warning of a failed save hides nothing but water" {
