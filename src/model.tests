@@ -15,6 +15,9 @@ data Glimpse { minute: Int, island: Island }
 data Sale { day: Int, island: Island, cheese: Cheese }
 data Detour { hour: Int, minutes: Int }
 
+// What one key bought or sold. `coins` is what her purse gained.
+data PlainTrade { move: Move, cheese: Cheese, wheels: Int, coins: Int, minute: Int }
+
 data PlainTroll {
   temper: Temper,
   toll: Size = 3,
@@ -35,6 +38,8 @@ data PlainGame {
   purse: Int = 40,
   pack: List<Cheese> = [],
   sales: List<Sale> = [],
+  // Every trade of the game that she hasn't taken back.
+  trades: List<PlainTrade> = [],
   // The hour in which each footbridge's last repair was finished.
   repaired: Map<Footbridge, Int> = Map(),
 }
@@ -241,12 +246,73 @@ fn PlainGame.play(edit self, move: Move) -> Bool {
   true
 }
 
-fn play_both(edit real: Game, edit plain: PlainGame, move: Move) {
+// Makes a move once or as often as she can, and returns false if it's refused.
+fn PlainGame.press(edit self, move: Move, repeats: Bool) -> Bool {
+  (pack, purse) = (copy @pack, @purse)
+  if not @play(move) { return false }
+  while repeats and @play(move) {}
+  for cheese in Cheese.all {
+    wheels = (@pack.count(wheel => wheel == cheese) - pack.count(wheel => wheel == cheese)).abs()
+    if wheels > 0 {
+      @trades.push(PlainTrade { move, cheese, wheels, coins: @purse - purse, minute: @minute })
+    }
+  }
+
+  true
+}
+
+// Hands the wheels and the coins back. Returns the cheese, or none if it's refused.
+fn PlainGame.take_back(edit self) -> Cheese? {
+  if @is_over() or @trades.last()?.minute != @minute { return none }
+  trade = try @trades.pop()
+  @purse -= trade.coins
+  for _ in 0..trade.wheels {
+    if trade.move == :buy {
+      _ = @pack.pop()
+    } else {
+      _ = @sales.pop()
+      @pack.push(trade.cheese)
+    }
+  }
+
+  trade.cheese
+}
+
+fn play_both(edit real: Game, edit plain: PlainGame, move: Move, repeats: Bool = false) {
   var is_made = true
-  real.play(move) catch _ { is_made = false }
-  expect is_made == plain.play(move)
+  {
+    if repeats { real.play_repeatedly(move) } else { real.play(move) }
+  } catch _ {
+    is_made = false
+  }
+
+  expect is_made == plain.press(move, repeats)
+  expect real.pack == plain.pack
+  check_agreement(real, plain)
+}
+
+fn take_back_both(edit real: Game, edit plain: PlainGame) {
+  cheese: Cheese? = some(real.take_back()) catch _ { none }
+  expect cheese == plain.take_back()
+
+  // The plain game doesn't know where in her pack a wheel lay, and nor does she.
+  expect real.pack.sorted_by(wheel => Int(wheel)) == plain.pack.sorted_by(wheel => Int(wheel))
+  plain.pack = real.pack
+  check_agreement(real, plain)
+
+  day = min(plain.hour() / 10, 9)
+  for island in Island.all {
+    for kind in Cheese.all {
+      expect real.market.price(day, island, kind) == plain.price(Sale { day, island, cheese: kind })
+    }
+  }
+
+  expect real.spent_on_cheese == -plain.trades.sum(trade => min(trade.coins, 0))
+}
+
+fn check_agreement(real: Game, plain: PlainGame) {
   expect (real.marsh.time.minutes, real.island) == (plain.minute, plain.island)
-  expect real.purse == plain.purse and real.pack == plain.pack
+  expect real.purse == plain.purse
   expect real.is_over() == plain.is_over()
   for bridge in Bridge.all {
     (keeper, model) = (real.marsh.troll(bridge), plain.trolls[Int(bridge)])
@@ -286,4 +352,19 @@ test "so does one who trades in earnest" {
   (player, seed) = (each(canny, heedless), each(0..3))
   var real = Game.new(seed), plain = PlainGame.new(seed)
   while not real.is_over() { play_both(edit real, edit plain, player.next_move(real)) }
+}
+
+test "and so does one who dithers at every market, and takes trades back" (seed: Int) {
+  var real = Game.new(seed), plain = PlainGame.new(seed), rng = random.stream(seed, 2)
+  while not real.is_over() {
+    match rng.below(8) {
+      0..=2 => take_back_both(edit real, edit plain)
+      3 => play_both(edit real, edit plain, :buy, repeats: rng.chance(0.5))
+      4 | 5 => {
+        sale = Move.sell(Cheese.all[rng.below(3)])
+        play_both(edit real, edit plain, sale, repeats: rng.chance(0.5))
+      }
+      else => play_both(edit real, edit plain, random_move(edit rng, real.island))
+    }
+  }
 }
