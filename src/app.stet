@@ -1,7 +1,8 @@
 // The state of the interface around a game.
-import ./delta { Crossing, Footbridge }
-import ./game { Game, Move, Refusal }
+import ./delta { Crossing, Footbridge, Island }
+import ./game { Game, Move, Refusal, is_as_it_was, is_one_trade_on }
 import ./logbook { Entry, Logbook, outcome_of }
+import ./market { Cheese }
 import ./marsh { is_bank }
 import ./news
 import ./saved { Saved, UnderWay }
@@ -116,6 +117,9 @@ pub fn App.play(edit self, move: Move, repeats: Bool = false) {
   claim @is_refusal == ((old @game).after(move) is none)
   claim if repeats { @game.after(move) is none } else { has_tried(old self, self, move) }
 
+  // However many wheels it moves, it's one trade.
+  claim if not @is_refusal and move is :buy | :sell(_) { is_one_trade_on(old @game, @game) }
+
   claim has_kept_track(old self, self)
 
   before = copy @game
@@ -161,6 +165,10 @@ pub fn App.repair(edit self) {
 }
 
 pub fn App.take_back(edit self) {
+  claim has_kept_track(old self, self) and @marsh_news == old @marsh_news
+  claim @is_refusal == ((old @game).ending() is not none or (old @game).trades.is_empty())
+  claim if @is_refusal { identical(@game, old @game) } else { is_one_trade_on(@game, old @game) }
+
   traded = copy @game
   cheese = @game.take_back() catch refusal { return @refuse(refusal) }
   @message = news.of_taking_back(cheese, traded, @game)
@@ -196,4 +204,33 @@ spec fn has_kept_track(was: App, now: App) -> Bool {
 // The log has gained this game, once, and has kept all that it had.
 spec fn has_logged(was: Logbook, now: Logbook, seed: Int, played: Game) -> Bool {
   now.entries == was.entries + [Entry { seed, outcome: outcome_of(played) }]
+}
+
+// Unless it won the boat, a trade can be taken back, and that leaves the game as it was. `later` is
+// just after the trade, or after more trades that were themselves taken back, so this holds however
+// far back she goes.
+pub fn trade_is_undone(start: App, move: Move, repeats: Bool, take later: App) -> ProofOnly<Bool> {
+  proved require move is :buy | :sell(_)
+  claim result
+
+  var traded = copy start
+  traded.play(move, repeats)
+  if traded.is_refusal or traded.game.purse >= 1500 { return proof_only(true) }
+
+  later.take_back()
+  (was, now) = (start.game, later.game)
+  proof_only(
+    if is_as_it_was(traded.game, (old later).game) {
+      not later.is_refusal
+        and is_as_it_was(was, now)
+        and (now.purse, now.pack) == (was.purse, was.pack)
+        and every day: Size {
+          every island: Island {
+            every cheese: Cheese {
+              now.market.price(day, island, cheese) == was.market.price(day, island, cheese)
+            }
+          }
+        }
+    }
+  )
 }

@@ -200,6 +200,15 @@ pub fn Game.play(edit self, move: Move) {
       or move == :cross(:bridge(bridge))
   }
 
+  // A trade is added to those that she can take back, and any other move makes them all final.
+  claim if succeeds {
+    if move is :buy | :sell(_) {
+      is_one_trade_on(old self, self) and is_trading_in(self, move)
+    } else {
+      @trades.is_empty()
+    }
+  }
+
   // No troll learns anything from her trading.
   claim if move is :buy | :sell(_) { identical(@marsh, old @marsh) }
 
@@ -242,18 +251,27 @@ pub fn Game.play(edit self, move: Move) {
     :buy => @buy()
     :sell(cheese) => @sell(cheese)
     :repair(footbridge) => @repair(footbridge)
-    :wait => @marsh.pass(@marsh.time.minutes_to_bell())
+    :wait => @pass(@marsh.time.minutes_to_bell())
     :odd_job => @do_odd_job()
   }
-
-  if move is not :buy | :sell(_) { @trades.clear() }
 }
 
 // Makes the move as many times as the rules allow. All that it buys or sells is one trade.
 pub fn Game.play_repeatedly(edit self, move: Move) {
+  claim fails == ((old self).after(move) is none)
+  claim if fails { identical(self, old self) }
+  claim @after(move) is none
+  claim if succeeds { @is_under_way() == (@ending() is none) }
+  claim if succeeds and move is :buy | :sell(_) { is_one_trade_on(old self, self) }
+
   @play(move)
   trades = @trades.size
   loop {
+    invariant @is_under_way() == (@ending() is none)
+    invariant if move is :buy | :sell(_) {
+      is_one_trade_on(old self, self) and is_trading_in(self, move)
+    }
+
     @play(move) catch _ { break }
     @trades.truncate(trades)
   }
@@ -261,6 +279,17 @@ pub fn Game.play_repeatedly(edit self, move: Move) {
 
 // Undoes her latest trade, and returns the cheese that it was in.
 pub fn Game.take_back(edit self) -> Cheese {
+  claim fails == ((old self).ending() is not none or (old @trades).is_empty())
+  claim if fails { identical(self, old self) }
+
+  // It never changes the clock, where she stands, or anything about a troll.
+  claim identical(@marsh, old @marsh) and @island == old @island
+
+  claim if succeeds { is_one_trade_on(self, old self) }
+
+  // It can't end a game, or make one look as if it had never begun.
+  claim if succeeds { @is_under_way() }
+
   if @is_over() { fail Refusal.game_over }
   was = @trades.pop() else fail Refusal.no_trade
   @pack = was.pack
@@ -299,6 +328,7 @@ fn Game.shortfall(self, price: Size) -> Refusal? {
 fn Game.cross(edit self, crossing: Crossing) {
   if @obstacle(crossing) is some(refusal) { fail refusal }
   bank = crossing.far_bank(@island) else panic("an open crossing starts here")
+  @trades.clear()
   paid = @marsh.carry_peddler(crossing, @island, bank)
   spend(edit @purse, paid)
   @spent_on_tolls += paid
@@ -306,6 +336,8 @@ fn Game.cross(edit self, crossing: Crossing) {
 }
 
 fn Game.buy(edit self) {
+  proved require not @is_over()
+
   cheese = made_on(@island) else fail Refusal.no_dairy
   if @pack.size >= pack_room { fail Refusal.pack_full }
   if @shortfall(cheese.cost) is some(refusal) { fail refusal }
@@ -316,6 +348,8 @@ fn Game.buy(edit self) {
 }
 
 fn Game.sell(edit self, cheese: Cheese) {
+  proved require not @is_over()
+
   at = @pack.find(cheese) else fail Refusal.none_to_sell(cheese)
   @begin_trade(cheese)
   _ = @pack.remove(at)
@@ -323,6 +357,8 @@ fn Game.sell(edit self, cheese: Cheese) {
 }
 
 fn Game.begin_trade(edit self, cheese: Cheese) {
+  proved require not @is_over()
+
   @has_traded = true
   @trades.push(BeforeTrade {
     cheese,
@@ -339,15 +375,21 @@ fn Game.repair(edit self, footbridge: Footbridge) {
   if not Crossing.footbridge(footbridge).touches(@island) { fail Refusal.not_from_here }
   if @marsh.is_standing(footbridge) { fail Refusal.already_standing }
   if @shortfall(timber_price) is some(refusal) { fail refusal }
+  @pass(repair_minutes)
   spend(edit @purse, timber_price)
   @spent_on_timber += timber_price
-  @marsh.pass(repair_minutes)
   @marsh.open(footbridge)
 }
 
 fn Game.do_odd_job(edit self) {
   @earn(odd_job_wage)
-  @marsh.pass(60)
+  @pass(60)
+}
+
+// Her trades are final once any time has passed.
+fn Game.pass(edit self, minutes: Size) {
+  @trades.clear()
+  @marsh.pass(minutes)
 }
 
 // Overdrawing the purse would panic, and the claims on `play` only cover calls that return.
@@ -410,6 +452,34 @@ spec fn is_open(game: Game, move: Move) -> Bool {
       is_bank(game.island, planks.beside.banks) and not game.marsh.is_standing(planks)
     :wait | :odd_job => true
   }
+}
+
+// `later` has one more trade than `earlier`, and differs only in what that trade's record holds.
+pub spec fn is_one_trade_on(earlier: Game, later: Game) -> Bool {
+  (day, island) = (earlier.marsh.time.day(), earlier.island)
+  later.trades.last() is some(was)
+    and later.trades == earlier.trades + [was]
+    and (was.pack, was.purse, was.earned) == (earlier.pack, earlier.purse, earlier.earned)
+    and was.last_earned_at == earlier.last_earned_at
+    and was.spent_on_cheese == earlier.spent_on_cheese
+    and was.wheels_sold == earlier.market.wheels_sold(day, island, was.cheese)
+    and later.market.differs_only_in(earlier.market, day, island, was.cheese)
+    and identical(later.marsh, earlier.marsh)
+    and later.island == island
+    and later.spent_on_tolls == earlier.spent_on_tolls
+    and later.spent_on_timber == earlier.spent_on_timber
+}
+
+// Her latest trade was in the cheese that this move buys or sells.
+spec fn is_trading_in(game: Game, move: Move) -> Bool {
+  game.trades.last() is some(was)
+    and (move == :sell(was.cheese) or (move is :buy and was.cheese.dairy == game.island))
+}
+
+// The two are the same game, except that only one may know that she has ever traded.
+pub spec fn is_as_it_was(was: Game, now: Game) -> Bool {
+  identical(now, Game { ..was, market: now.market, has_traded: now.has_traded })
+    and now.market.is_like(was.market)
 }
 
 // Two peddlers stand on the same island of the same marsh, with any purses, packs and markets. If

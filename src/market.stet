@@ -56,3 +56,23 @@ pub fn Market.rewind(edit self, day: Size, island: Island, cheese: Cheese, wheel
   key = (day, island, cheese)
   if wheels == 0 { @sold.swap_remove(key) } else { @sold[key] = wheels }
 }
+
+// The two have the same calendar, and have seen the same sales.
+pub spec fn Market.is_like(self, other: Market) -> Bool {
+  @calendar == other.calendar and every key: (Size, Island, Cheese) {
+    (@sold.get(key) else 0) == (other.sold.get(key) else 0)
+  }
+}
+
+// The same, apart from the sales of this cheese on this day and island.
+pub spec fn Market.differs_only_in(
+  self,
+  other: Market,
+  day: Size,
+  island: Island,
+  cheese: Cheese,
+) -> Bool {
+  @calendar == other.calendar and every key: (Size, Island, Cheese) {
+    key == (day, island, cheese) or (@sold.get(key) else 0) == (other.sold.get(key) else 0)
+  }
+}
