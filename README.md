@@ -21,7 +21,7 @@ It needs a UTF-8 terminal of at least 80 by 24. Time passes only when you move, 
 | `t`, `l`, `?`, `q` | The trolls' takings, the log, help, quit |
 
 ## Saving, and the log
-Each move is saved before the screen shows it, so you can quit, press Ctrl-C or close the terminal, and the next start resumes your game. One game is under way at a time, from its first move until it ends. `n`, `a` and a different `--seed` ask before they give it up.
+Each move is saved before the screen shows it, so you can quit, press Ctrl-C or close the terminal, and the next start resumes your game, with all that you could still take back. One game is under way at a time, from its first move until it ends, even if you take that move back. `n`, `a` and a different `--seed` ask before they give it up.
 
 The log counts every game that has ended, and lists the latest fifteen. Each ending gives your best on that marsh, if you've ever won it: the earliest that you began a winning move.
 
@@ -43,7 +43,10 @@ Both are kept in the file price-of-bridges.save, in the folder `.price-of-bridge
 - **A posted toll holds until the hour changes.** A crossing costs exactly what was posted as you set out. While the game lasts, a troll lets you over just when you're on his bank and have that much.
 - **Every coin of your tolls goes to the troll whose bridge you crossed,** and to no other. Cheese and timber put nothing in any troll's takings.
 - **So does every coin of the villagers'.** As the hour ends, each troll gets his posted toll for each time that a villager's route crosses his bridge, and nothing else from them. Finding those routes is only tested.
-- **Your purse is what you started with, plus your earnings, less your spending,** and no move overdraws it. A wheel costs its dairy's price, timber costs 15, an odd job pays 2, and a sale pays the going price and takes that wheel from your pack. Each sale takes a coin off that price for the day, down to 1, and nothing else that you do moves a price. Working out the day's opening prices is only tested.
+- **Your purse is what you started with, plus your earnings, less your spending,** and no move overdraws it. A wheel costs its dairy's price, timber costs 15, an odd job pays 2, and a sale pays the going price and takes that wheel from your pack. Each sale takes a coin off that price for the day, down to 1, and nothing else that you do moves a price, except taking a sale back. Working out the day's opening prices is only tested.
+- **A trade and its taking back leave your purse, your pack, your accounts and every price exactly as they were,** however many wheels it moved, and however many later trades you took back first. What the board then says is only tested.
+- **Taking back never changes the clock, where you stand, or anything about a troll.**
+- **You can take back your trades as far as the last move that took time, and no further.** A refused move makes no difference to that, and nothing can be taken back once the game is over. That looking at another page makes no difference is only tested.
 - **A move is refused just when it should be:** the game is over, you can't pay, you aren't at the right place, the way is closed or the planks already stand, or your pack is too full or lacks that cheese. When the tide is low is only tested. A move that's refused changes nothing in the game.
 - **The interface refuses no move that the rules allow.** Once a key has chosen a single move, just that move is made. One that repeats goes on until the rules refuse it. Which move a key chooses, and what the repeats add up to, are only tested.
 - **A repair raises that footbridge and no other,** and it stands for exactly ten changes of the hour.
@@ -56,11 +59,11 @@ Both are kept in the file price-of-bridges.save, in the folder `.price-of-bridge
 The proofs are about the rules, and stop short of the keys, the screen and the disk. They cover moves that finish: that none crashes or hangs is only tested. Overflow, and the lookups that find a villager's route, are checked at run time.
 
 ## What's only tested
-Besides the jobs named above: how far a toll moves for any other reason, and the order of the markets. Whole games are compared, move by move, with a plain version of the rules in src/model.tests. It shares the map, the seed's draws and the villagers' choice of route with the real game, and the routes have tests of their own.
+Besides the jobs named above: how far a toll moves for any other reason, and the order of the markets. Whole games, some with trades taken back, are compared move by move with a plain version of the rules in src/model.tests. It shares the map, the seed's draws and the villagers' choice of route with the real game, and the routes have tests of their own.
 
 The keys and the screen are tested through whole games, including that the chart's signs and the list of ways out show the toll that you pay. Each move's key is also pressed on every island with every possible load of cheese, and has to make the move that the help gives it. The board's times for planks and tides are tested at every moment of the ten days, against when the way really opens or closes. The balance is tested too: on eight marshes, a simple player who uses detours, fords and repairs wins in the last three days, and one who takes the quickest way whatever it costs doesn't save half a boat. But a careful trader can win with no tricks, by spreading her custom over the trolls.
 
-Saving is tested on five whole games, each saved and resumed at every move beside a twin that never stops. The real program also runs on a simulated machine, with two copies at once, a full disk, and a folder that's moved away during play. There a kill, a power cut or a disk error strikes during the save of a first move, a later move, a last move and giving up. The next start has to find the game and the log as they were just before or just after it, and after it if the screen showed it with no warning.
+Saving is tested on five whole games, each saved and resumed at every move beside a twin that never stops, and on three more in which trades are taken back. The real program also runs on a simulated machine, with two copies at once, a full disk, and a folder that's moved away during play. There a kill, a power cut or a disk error strikes during the save of a first move, a later move, a last move, taking back and giving up. The next start has to find the game and the log as they were just before or just after it, and after it if the screen showed it with no warning.
 
 ## The code
 src/game.stet has the peddler's moves, src/marsh.stet the world around her, and src/troll.stet one troll's mind. src/view.stet has the layout and the keys. src/logbook.stet has the log, src/saved.stet what's saved, and src/folder.stet the disk. saved/ records the saved types, so run `stet accept` after changing one. NOTES.md lists the rules.
