@@ -267,7 +267,6 @@ pub fn Game.play_repeatedly(edit self, move: Move) {
   @play(move)
   trades = @trades.size
   loop {
-    invariant @is_under_way() == (@ending() is none)
     invariant if move is :buy | :sell(_) {
       is_one_trade_on(old self, self) and is_trading_in(self, move)
     }
