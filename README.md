@@ -31,32 +31,45 @@ Both are kept in the file price-of-bridges.save, in the folder `.price-of-bridge
 - If a save fails during play, the move stands, and the board or the ending says "Not saved". Each later move tries again, and so does `q`, which asks before quitting if that fails too. The first save that works catches up on everything.
 
 ## What's proved
+The rules under the headings below are proved. They all rely on four things that are only tested:
+- **The keys:** that each makes the right move, that `B`, `C`, `S` and `M` come to the same as trading a wheel at a time, and that looking at another page changes nothing.
+- **The screen:** that its figures and messages are the game's.
+- **The disk:** that every move is saved, that the next start finds the same game and log, and that no save is written over by mistake. REVIEWS.md has two known bugs that do write over a save.
+- **That no move crashes or hangs.**
+
+### The trolls
 - **Trolls can't see your purse.** Two peddlers with any purses and packs, who make the same move from the same place in the same marsh, leave every troll in the same state. Buying and selling change nothing for any troll.
-- **Trolls can't see your plans.** Whatever move you're making as the hour changes, a troll whom you aren't paying posts the toll that he would have if you'd sat and waited. One whom you are paying adds his greed, up to 99.
+- **Trolls can't see your plans.** Whatever move you're making as the hour changes, a troll whom you aren't paying posts the toll that he would have if you'd sat and waited. One whom you are paying adds 1, 2 or 3 by his temper, up to 99.
 - **A troll sees you just where and when you stand on one of his banks,** as you set out and as you arrive. He thinks that you went round him just when he sees you on one bank and then the other within three hours, unpaid. If a move starts and ends elsewhere, he can't tell it from your sitting still.
-- **A troll goes by what he sees.** He revises his toll once at each change of the hour, from his own takings and memories and the signs on his own two banks, and nothing else. That he heeds every one of those signs is only tested.
+- **A troll goes by what he sees.** He revises his toll once at each change of the hour, from his own takings and memories, the signs on his own two banks and any footbridge beside him, and nothing else. That he reads the signs rightly, and notices the footbridge, is only tested.
 - **A troll knows slow trade.** In an hour when you neither pay him nor go round him, and no footbridge stands beside him, he treats his trade as slow just when he took nothing, or less than exactly half of what he took in the hour before. He then takes a coin off, unless he's down to the floor that you taught him and sees no price war to join.
 - **Slow trade alone never takes a toll below that floor.** The floor is the toll that he posted after you last paid him, until time wears it down, or a bluff or a price war takes his toll below it.
 - **Only paying a troll raises his floor,** or restarts the four hours in which it wears down by a coin.
-- **A bluff never backfires at the bell.** When the hour changes after you go round a troll, neither his toll nor his floor is higher than if he hadn't seen that detour, whatever else happened in the hour.
+- **A bluff never raises his next toll.** When the hour changes after you go round a troll, neither his toll nor his floor is higher than if he hadn't seen that detour, whatever else happened in the hour. In later hours his toll can be higher.
 - **The deepest cut counts, and cuts never add up.** A quick dodge leaves two thirds of his toll and a long detour half, rounded down but at least 1, and after both he goes by the long detour. If he would have posted less without the bluff, he's just as if he hadn't seen it. Paying him later in the hour wipes a bluff out.
+
+### Your money
 - **A posted toll holds until the hour changes.** A crossing costs exactly what was posted as you set out. While the game lasts, a troll lets you over just when you're on his bank and have that much.
 - **Every coin of your tolls goes to the troll whose bridge you crossed,** and to no other. Cheese and timber put nothing in any troll's takings.
 - **So does every coin of the villagers'.** As the hour ends, each troll gets his posted toll for each time that a villager's route crosses his bridge, and nothing else from them. Finding those routes is only tested.
 - **Your purse is what you started with, plus your earnings, less your spending,** and no move overdraws it. A wheel costs its dairy's price, timber costs 15, an odd job pays 2, and a sale pays the going price and takes that wheel from your pack. Each sale takes a coin off that price for the day, down to 1, and nothing else that you do moves a price, except taking a sale back. Working out the day's opening prices is only tested.
-- **A trade and its taking back leave your purse, your pack, your accounts and every price exactly as they were,** however many wheels it moved, and however many later trades you took back first. What the board then says is only tested.
+
+### Taking back
+- **A trade and its taking back leave your purse, your pack, your accounts and every price exactly as they were,** however many wheels it moved, and however many later trades you took back first.
 - **Taking back never changes the clock, where you stand, or anything about a troll.**
-- **You can take back your trades as far as the last move that took time, and no further.** A refused move makes no difference to that, and nothing can be taken back once the game is over. That looking at another page makes no difference is only tested.
-- **A move is refused just when it should be:** the game is over, you can't pay, you aren't at the right place, the way is closed or the planks already stand, or your pack is too full or lacks that cheese. When the tide is low is only tested. A move that's refused changes nothing in the game.
-- **The interface refuses no move that the rules allow.** Once a key has chosen a single move, just that move is made. One that repeats goes on until the rules refuse it. Which move a key chooses, and what the repeats add up to, are only tested.
+- **You can take back your trades as far as the last move that took time, and no further.** A refused move makes no difference to that, and nothing can be taken back once the game is over, not even the sale that won it.
+
+### Moves, and winning
+- **A move is refused just when it should be:** the game is over, you can't pay, you aren't at the right place, the way is closed or the planks already stand, or your pack is too full or lacks that cheese. A move that's refused changes nothing in the game. The times of low water are only tested.
+- **A move that's allowed is made just once.** Buying or selling all that you can goes on until the rules refuse another wheel.
 - **A repair raises that footbridge and no other,** and it stands for exactly ten changes of the hour.
 - **You win just when your purse holds 1,500 coins or more,** and otherwise lose just when ten days have passed. A win counts for the time at which you began the winning move. Each move takes the time that NOTES.md gives it.
-- **A game goes in the log once, just when a move ends it or you give it up,** with its marsh and how it ended, and the older entries stay as they were. What's handed over for saving has the whole log, and the whole game from its first move until it ends, but never after. Writing it and reading it back are only tested.
+
+### The log and the save
+- **A game goes in the log once, just when a move ends it or you give it up,** with its marsh and how it ended, and the older entries stay as they were. The record that's made for saving has the whole log, and the whole game from its first move until it ends, but never after.
 - **Starting with any seed, or asking for a new board, changes neither the game under way nor the log.** That only `y` then gives the game up is only tested.
 - **Your best on a marsh is your earliest win there in the whole log.** Whether it's called a new best is only tested.
 - **A save with any one byte changed is never read as a game.** Other damage, and what the program then says, are only tested.
-
-The proofs are about the rules, and stop short of the keys, the screen and the disk. They cover moves that finish: that none crashes or hangs is only tested. Overflow, and the lookups that find a villager's route, are checked at run time.
 
 ## What's only tested
 Besides the jobs named above: how far a toll moves for any other reason, and the order of the markets. Whole games, some with trades taken back, are compared move by move with a plain version of the rules in src/model.tests. It shares the map, the seed's draws and the villagers' choice of route with the real game, and the routes have tests of their own.
