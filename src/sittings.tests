@@ -8,28 +8,28 @@ import server/scenarios {
 import ./main
 import ./typing { log_lines, unwrapped, winning_keys, with_arrows }
 
-const save_file = "games/price-of-bridges.save"
+pub const save_file = "games/price-of-bridges.save"
 
-fn screen(sitting: HostProcess) -> Text {
+pub fn screen(sitting: HostProcess) -> Text {
   var pane = tui.Pane.new(80, 24, 0)
   _ = pane.push(sitting.terminal_output().bytes)
   pane.frame(0).text()
 }
 
-fn sit_down(options: Str = "", saves: Str = "--saves games") -> HostProcess {
+pub fn sit_down(options: Str = "", saves: Str = "--saves games") -> HostProcess {
   sitting = start_command("{saves} {options}", has_terminal: true)
   wait(1s)
   sitting
 }
 
 // Returns the screen after these keys, with ^, v, < and > for the arrows.
-fn press(sitting: HostProcess, keys: Str) -> Text {
+pub fn press(sitting: HostProcess, keys: Str) -> Text {
   sitting.type_text(with_arrows(keys))
   wait(1s + 50ms * keys.size)  // Each key may need a save, which takes time on this disk too.
   screen(sitting)
 }
 
-fn quit(sitting: HostProcess, keys: Str = "q") {
+pub fn quit(sitting: HostProcess, keys: Str = "q") {
   _ = press(sitting, keys)
   expect sitting.wait_for_exit(1s) == 0
 }
@@ -40,7 +40,7 @@ fn kill_and_restart(sitting: HostProcess, options: Str = "") -> HostProcess {
 }
 
 // Returns the one line with which the program refuses to start.
-fn refusal(options: Str) -> Text {
+pub fn refusal(options: Str) -> Text {
   ended = run_command(options)
   expect ended.exit_code == 1 and ended.stdout == "" and ended.stderr.lines().size == 1
   ended.stderr
@@ -339,7 +339,7 @@ fn first_board() -> HostProcess {
 }
 
 // Presses these keys, and checks that the screen then has each of `texts`, as whole words.
-fn check_shows(sitting: HostProcess, keys: Str, texts: [Str]) {
+pub fn check_shows(sitting: HostProcess, keys: Str, texts: [Str]) {
   shown = " {unwrapped(press(sitting, keys))} "
   for text in texts { expect shown.contains(" {text} ") }
 }

@@ -1,0 +1,54 @@
+// These tests remove, replace and link the save, before and during a sitting of the real main.
+import file_details
+import io
+import server/scenarios { read_file_bytes, write_file }
+import ./main
+import ./sittings { check_shows, press, quit, refusal, save_file, screen, sit_down }
+import ./typing { log_lines }
+
+const sample_file = "games/mine/price-of-bridges.save"
+
+// Leaves a save of a game under way and a log in games/mine, and returns its bytes.
+fn make_sample() -> List<u8> {
+  quit(sit_down("--seed 1", "--saves games/mine"), "\rbayB>q")
+  read_file_bytes(sample_file) else panic("it saved")
+}
+
+fn check_resumes_sample(saves: Str = "--saves games") {
+  sitting = sit_down(saves: saves)
+  check_shows(sitting, "", ["Welcome back to marsh 1.", "8:20", "Purse 13"])
+  expect log_lines(press(sitting, "l")) == ["Played 1, won 0", "Marsh 1: gave up on day 1"]
+  quit(sitting)
+}
+
+test "a save that's a link is refused, wherever it leads" with scenarios {
+  scenarios.run(main.main, autostart: false, () => {
+    sample = make_sample()
+    write_file("outside", sample)
+    target: Path = each(
+      "mine/price-of-bridges.save",
+      "../outside",
+      "nothing",
+      "../nothing",
+      "price-of-bridges.save",
+      "mine",
+    )
+
+    file_details.make_symlink(target, "games/price-of-bridges.save")
+    line = refusal("--saves games")
+    expect ["link", save_file, "--saves"].all(text => line.contains(text))
+    expect file_details.link_target("games/price-of-bridges.save") == target.display().bytes
+    expect io.list_names("games") == ["mine", "price-of-bridges.save"]
+    expect read_file_bytes(sample_file) == sample and read_file_bytes("outside") == sample
+  })
+}
+
+test "a folder that's reached through a link is the same folder" with scenarios {
+  scenarios.run(main.main, autostart: false, () => {
+    _ = make_sample()
+    file_details.make_symlink("games/mine", "linked")
+    check_resumes_sample("--saves linked")
+    _ = sit_down(saves: "--saves games/mine")
+    expect refusal("--saves linked").contains("already running")
+  })
+}
