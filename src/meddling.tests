@@ -8,6 +8,8 @@ import ./typing { log_lines }
 
 const sample_file = "games/mine/price-of-bridges.save"
 
+fn save_path() -> Path { "games/price-of-bridges.save" }
+
 // Leaves a save of a game under way and a log in games/mine, and returns its bytes.
 fn make_sample() -> List<u8> {
   quit(sit_down("--seed 1", "--saves games/mine"), "\rbayB>q")
@@ -34,10 +36,10 @@ test "a save that's a link is refused, wherever it leads" with scenarios {
       "mine",
     )
 
-    file_details.make_symlink(target, "games/price-of-bridges.save")
+    file_details.make_symlink(target, save_path())
     line = refusal("--saves games")
     expect ["link", save_file, "--saves"].all(text => line.contains(text))
-    expect file_details.link_target("games/price-of-bridges.save") == target.display().bytes
+    expect file_details.link_target(save_path()) == target.display().bytes
     expect io.list_names("games") == ["mine", "price-of-bridges.save"]
     expect read_file_bytes(sample_file) == sample and read_file_bytes("outside") == sample
   })
@@ -50,5 +52,37 @@ test "a folder that's reached through a link is the same folder" with scenarios 
     check_resumes_sample("--saves linked")
     _ = sit_down(saves: "--saves games/mine")
     expect refusal("--saves linked").contains("already running")
+  })
+}
+
+type Shortcut = to_folder | to_save | to_another_link | second_name
+
+// Makes this shortcut to the sample, and returns the folder in which to start a copy that takes it.
+fn Shortcut.make(self) -> Str {
+  match self {
+    :to_folder => file_details.make_symlink("games/mine", "linked")
+    :to_save => file_details.make_symlink("mine/price-of-bridges.save", save_path())
+    :to_another_link => {
+      file_details.make_symlink("mine/price-of-bridges.save", "games/step")
+      file_details.make_symlink("step", save_path())
+    }
+    :second_name => file_details.make_hard_link("games/mine/price-of-bridges.save", save_path())
+  }
+
+  if self == :to_folder { "linked" } else { "games" }
+}
+
+test "however a second copy reaches the save, a game that ended stays in its log" with scenarios {
+  scenarios.run(main.main, autostart: false, () => {
+    _ = make_sample()
+    other_folder = each(Shortcut.all).make()
+    owner = sit_down(saves: "--saves games/mine")
+    visitor = sit_down(saves: "--saves {other_folder}")
+    quit(owner, "ayq")
+    if visitor.exit_code() is none { _ = press(visitor, "w") }
+
+    sitting = sit_down(saves: "--saves games/mine")
+    expect screen(sitting).contains("You peddle cheese")
+    expect log_lines(press(sitting, "l"))[0] == "Played 2, won 0"
   })
 }
