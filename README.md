@@ -28,6 +28,7 @@ The log counts every game that has ended, and lists the latest fifteen. Each end
 Both are kept in the file price-of-bridges.save, in the folder `.price-of-bridges` in your home folder, or in the one that `--saves` names. The folder is made if it's missing, and the program can touch nothing outside it.
 
 - If there's no folder that it can make or read, if what's saved is damaged, or if another copy is already running there, the program says so in one line, changes nothing and exits with 1. To start afresh after damage, remove the file that it names. The log goes with it.
+- A save that's a symbolic link is refused in the same way, wherever it leads. Give `--saves` the folder that has the save itself. That folder may be reached through a link.
 - If a save fails during play, the move stands, and the board or the ending says "Not saved". Each later move tries again, and so does `q`, which asks before quitting if that fails too. The first save that works catches up on everything.
 
 ## What's proved

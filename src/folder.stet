@@ -62,7 +62,8 @@ fn file_in(path: Path) -> Path { "{path}/price-of-bridges.save" }
 
 fn read_save(path: Path) -> List<u8>? {
   {
-    found = try io.stat(file_in(path))
+    found = try io.stat_no_follow(file_in(path))
+    if found.kind is :link { fail linked(path) }       // The lock doesn't cover where it leads.
     if found.kind is not :file { fail damaged(path) }  // Reading a named pipe would never end.
     io.read(file_in(path))
   } catch io.Error(e) {
@@ -76,6 +77,12 @@ fn no_folder(path: Path, reason: FsError) -> Unusable {
 
 fn damaged(path: Path) -> Unusable {
   Unusable { message: "what's saved is damaged. To start afresh, remove {file_in(path)}" }
+}
+
+fn linked(path: Path) -> Unusable {
+  Unusable {
+    message: "{file_in(path)} is a link. Choose the folder that has the save itself with --saves DIR",
+  }
 }
 
 // Whenever the program is stopped, the folder holds all of the old save or all of the new.
