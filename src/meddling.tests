@@ -86,3 +86,56 @@ test "however a second copy reaches the save, a game that ended stays in its log
     expect log_lines(press(sitting, "l"))[0] == "Played 2, won 0"
   })
 }
+
+test "a save that arrives while the help shows isn't written over" with scenarios {
+  scenarios.run(main.main, autostart: false, () => {
+    sample = make_sample()
+    sitting = sit_down("--seed 2")
+    io.rename("games/mine/price-of-bridges.save", save_path())
+    check_shows(sitting, "\rb", ["Purse 37", "Not saved"])
+    check_shows(sitting, "q", ["Quit without saving?"])
+    quit(sitting, "y")
+    expect read_file_bytes(save_file) == sample
+    check_resumes_sample()
+  })
+}
+
+test "nor is the save that a new link leads to" with scenarios {
+  scenarios.run(main.main, autostart: false, () => {
+    sample = make_sample()
+    sitting = sit_down("--seed 2")
+    _ = Shortcut.to_save.make()
+    check_shows(sitting, "\rb", ["Not saved"])
+    expect read_file_bytes(sample_file) == sample
+  })
+}
+
+// Changes the bytes of the save, which stays the same file, as cp does.
+fn overwrite(contents: [u8]) {
+  file = io.open_to_write(save_path())
+  file.resize(0)
+  file.add(contents)
+}
+
+test "what's copied over the save stays until she removes it, and then saves catch up"
+    with scenarios {
+  scenarios.run(main.main, autostart: false, () => {
+    sample = make_sample()
+    stranger: List<u8> = each(sample, copy "hello".bytes, [])
+    sitting = sit_down("--seed 2")
+    _ = press(sitting, "\rb")
+    overwrite(stranger)
+    for keys in ["u", "w", "ay"] {
+      check_shows(sitting, keys, ["Not saved"])
+      expect read_file_bytes(save_file) == stranger
+    }
+
+    io.remove(save_path())
+    expect not press(sitting, "w").contains("Not saved")
+    quit(sitting)
+
+    resumed = sit_down()
+    check_shows(resumed, "", ["Welcome back to marsh 2.", "9:00", "Purse 40"])
+    expect log_lines(press(resumed, "l")) == ["Played 1, won 0", "Marsh 2: gave up on day 1"]
+  })
+}
