@@ -1,7 +1,8 @@
 // These tests remove, replace and link the save, before and during a sitting of the real main.
 import file_details
 import io
-import server/scenarios { read_file_bytes, write_file }
+import sim
+import server/scenarios { HostProcess, read_file_bytes, write_file }
 import ./main
 import ./sittings { check_shows, press, quit, refusal, save_file, screen, sit_down }
 import ./typing { log_lines }
@@ -137,5 +138,124 @@ test "what's copied over the save stays until she removes it, and then saves cat
     resumed = sit_down()
     check_shows(resumed, "", ["Welcome back to marsh 2.", "9:00", "Purse 40"])
     expect log_lines(press(resumed, "l")) == ["Played 1, won 0", "Marsh 2: gave up on day 1"]
+  })
+}
+
+// What she may leave in place of the save, and whether that keeps the program from saving.
+table Leaving    | is_in_the_way: Bool {
+  nothing        | false
+  latest_save    | false
+  empty_folder   | false
+  earlier_save   | true
+  sample         | true
+  one_byte_off   | true
+  link_to_latest | true
+  broken_link    | true
+  subfolder      | true
+  named_pipe     | true
+}
+
+// The saves that she has copies of. The program wrote the last two in this sitting.
+type Backups { sample: List<u8>, earlier: List<u8>, latest: List<u8> }
+
+fn current_save() -> List<u8> { read_file_bytes(save_file) else panic("it saved") }
+
+// Makes two moves in marsh 2, which take her to 9:00.
+fn play_with_backups() -> (HostProcess, Backups) {
+  sample = make_sample()
+  sitting = sit_down("--seed 2")
+  _ = press(sitting, "\rb")
+  earlier = current_save()
+  _ = press(sitting, "w")
+  (sitting, Backups { sample, earlier, latest: current_save() })
+}
+
+fn Leaving.leave(self, backups: Backups) {
+  io.remove(save_path())
+  match self {
+    :nothing => {}
+    :latest_save => write_file(save_file, backups.latest)
+    :empty_folder => {
+      io.remove_tree("games")
+      io.make_folders("games")
+    }
+    :earlier_save => write_file(save_file, backups.earlier)
+    :sample => write_file(save_file, backups.sample)
+    :one_byte_off => {
+      var damaged = copy backups.latest
+      damaged[damaged.size - 1] ^= 1
+      write_file(save_file, damaged)
+    }
+    :link_to_latest => {
+      write_file("games/backup", backups.latest)
+      file_details.make_symlink("backup", save_path())
+    }
+    :broken_link => file_details.make_symlink("nothing", save_path())
+    :subfolder => io.make_folders(save_path())
+    :named_pipe => file_details.make_pipe(save_path(), 0o666)
+  }
+}
+
+// Each thing in the folder, with the bytes of those that are files.
+fn folder_contents() -> List<(Text, io.Stat, List<u8>?)> {
+  io.list("games").map(entry => {
+    bytes = if entry.stat.kind is :file { read_file_bytes("games/{entry.name}") } else { none }
+    (entry.name, entry.stat, bytes)
+  })
+}
+
+test "whatever she leaves in the folder, a move replaces only the program's latest save"
+    with scenarios {
+  scenarios.run(main.main, autostart: false, () => {
+    (sitting, first_backups) = play_with_backups()
+    var backups = first_backups
+    for _ in 0..2 {
+      leaving = each(Leaving.all)
+      leaving.leave(backups)
+      before = folder_contents()
+      expect press(sitting, "w").contains("Not saved") == leaving.is_in_the_way
+      expect (folder_contents() == before) == leaving.is_in_the_way
+      if not leaving.is_in_the_way {
+        backups.earlier = replace(edit backups.latest, current_save())
+      }
+    }
+  })
+}
+
+// Whether a new save has been written beside the old one, ready to take its place.
+fn has_draft() -> Bool {
+  io.list("games").any(entry => entry.name.starts_with(".") and entry.stat.size > 0)
+}
+
+test "a save that arrives during a move is safe, but for the last instant of replacing another"
+    with scenarios {
+  scenarios.run(main.main, autostart: false, () => {
+    (sitting, backups) = play_with_backups()
+    is_replacing = each(false, true)
+    if not is_replacing { io.remove(save_path()) }
+    operation = each(1..=30)
+    (_, came_late) = sim.pause_at_file_operation(
+      operation,
+      1m,
+      () => press(sitting, "w"),
+      _ => {
+        write_file(save_file, backups.sample)
+        is_replacing and has_draft()
+      },
+    )
+
+    if operation == 30 { expect came_late is none }  // So no operation was left out.
+    if came_late == false { expect current_save() == backups.sample }
+  })
+}
+
+test "a save that seemed to fail is still the program's own to replace" with scenarios {
+  scenarios.run(main.main, autostart: false, () => {
+    sitting = sit_down("--seed 2")
+    _ = press(sitting, each("\r", "\rb"))
+    _ = simulate(only: [:error], () => press(sitting, "ww"))
+    expect not press(sitting, "w").contains("Not saved")
+    quit(sitting)
+    check_shows(sit_down(), "", ["Welcome back to marsh 2.", "11:00"])
   })
 }
