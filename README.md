@@ -30,12 +30,14 @@ Both are kept in the file price-of-bridges.save, in the folder `.price-of-bridge
 - If there's no folder that it can make or read, if what's saved is damaged, or if another copy is already running there, the program says so in one line, changes nothing and exits with 1. To start afresh after damage, remove the file that it names. The log goes with it.
 - A save that's a symbolic link is refused in the same way, wherever it leads. Give `--saves` the folder that has the save itself. That folder may be reached through a link.
 - If a save fails during play, the move stands, and the board or the ending says "Not saved". Each later move tries again, and so does `q`, which asks before quitting if that fails too. The first save that works catches up on everything.
+- The program replaces only the save that it last read or wrote, or writes one where there's none. If you put anything else under that name during play, even a damaged file or a link, it's left as it is, and saves fail until you take it away. So to restore a save, quit first.
+- There's one limit to that. The program looks at the old save just before it renames the new one over it, and a file that arrives in the instant between is lost.
 
 ## What's proved
 The rules under the headings below are proved. They all rely on four things that are only tested:
 - **The keys:** that each makes the right move, that `B`, `C`, `S` and `M` come to the same as trading a wheel at a time, and that looking at another page changes nothing.
 - **The screen:** that its figures and messages are the game's.
-- **The disk:** that every move is saved, that the next start finds the same game and log, and that no save is written over by mistake. REVIEWS.md has two known bugs that do write over a save.
+- **The disk:** that every move is saved, that the next start finds the same game and log, and that no save is written over by mistake.
 - **That no move crashes or hangs.**
 
 ### The trolls

@@ -1,4 +1,5 @@
 // The folder that holds what's saved, which one copy of the program uses at a time.
+import file_changes { Snapshot }
 import file_details
 import io
 import settings
@@ -9,15 +10,20 @@ import ./saved { Saved }
 const time_to_let_go = 250ms
 
 // No other copy can use the folder until this is dropped, or the program ends in any way.
-pub type Folder {
-  lock: io.Lock,
-  identity: io.Stat,
-  // The save as this copy last read or wrote it, or none if there isn't one.
-  contents: List<u8>?,
+type Hold { lock: io.Lock, identity: io.Stat }
+
+pub type Folder { hold: Hold, own: OwnSave }
+
+// The only bytes that this copy may replace.
+type OwnSave {
+  // The save as this copy last read or wrote it, or none if it hasn't done either.
+  latest: List<u8>?,
+  // What it has tried to write since. A save can fail after it has taken the old one's place.
+  tried: List<u8>? = none,
 }
 
 // The folder that this copy holds. It's a port because the view saves from a task of its own.
-pub shared port Held = Folder { is_same_as, change_to, remember }
+pub shared port Held = Folder { is_same_as, change_to, own_save, remember }
 
 // Why the program can't start.
 pub data Unusable { message: LogLine }
@@ -40,32 +46,32 @@ pub fn in_home() -> Path {
 
 pub fn Folder.open(path: Path) -> (Folder, Saved) {
   io.make_folders(path) catch e { fail no_folder(path, e.reason) }
-  held = Folder.hold(path)
-  contents = held.contents else return (held, Saved {})
+  held = Folder { hold: Hold.of(path), own: OwnSave { latest: read_save(path) } }
+  contents = held.own.latest else return (held, Saved {})
   saved = Saved.decode(contents) else fail damaged(path)
   (held, saved)
 }
 
-fn Folder.hold(path: Path) -> Folder {
+fn Hold.of(path: Path) -> Hold {
   lock = io.lock("{path}/", time_to_let_go) catch e {
     if e.reason is not :busy { fail no_folder(path, e.reason) }
     fail Unusable { message: "another copy is already running with the folder {path}" }
   }
 
   match Disk.stat_file(lock.file) {
-    :ok(identity) => Folder { lock, identity, contents: read_save(path) }
+    :ok(identity) => Hold { lock, identity }
     :failed(reason) => fail no_folder(path, reason)
   }
 }
 
 fn file_in(path: Path) -> Path { "{path}/price-of-bridges.save" }
 
-fn read_save(path: Path) -> List<u8>? {
+fn read_save(path: Path, max_bytes: Int = system.no_limit) -> List<u8>? {
   {
     found = try io.stat_no_follow(file_in(path))
     if found.kind is :link { fail linked(path) }       // The lock doesn't cover where it leads.
     if found.kind is not :file { fail damaged(path) }  // Reading a named pipe would never end.
-    io.read(file_in(path))
+    io.read(file_in(path), max_bytes)
   } catch io.Error(e) {
     fail Unusable { message: "can't read {e}" }
   }
@@ -87,22 +93,40 @@ fn linked(path: Path) -> Unusable {
 
 // Whenever the program is stopped, the folder holds all of the old save or all of the new.
 pub fn save(path: Path, saved: Saved) {
-  // A lock stays with a folder that's moved or removed, and doesn't cover one made in its place.
-  is_held = io.stat(path) is some(found) and Held.is_same_as(found)
-  if not is_held and not Held.change_to(Folder.hold(path)) { fail io.error(path, :changed) }
-
+  found = find_own_save(path)
   contents = saved.encode()
-  io.save(file_in(path), contents)
-  Held.remember(contents)
+  Held.remember(OwnSave { latest: found else Held.own_save().latest, tried: contents })
+
+  // Each of these looks again once the bytes are on the disk, which is most of a save's time.
+  if found is none {
+    io.save_new(file_in(path), contents)
+  } else {
+    Snapshot { bytes: found }.replace_if_unchanged(file_in(path), contents)
+  }
+
+  Held.remember(OwnSave { latest: contents })
 }
 
-fn Folder.is_same_as(self, other: io.Stat) -> Bool { @identity.is_same_file(other) }
+// Returns none if the folder has no save. Fails unless this copy may save there.
+fn find_own_save(path: Path) -> List<u8>? {
+  // A lock stays with a folder that's moved or removed, and doesn't cover one made in its place.
+  is_held = io.stat(path) is some(folder) and Held.is_same_as(folder)
+  new_hold: Hold? = if is_held { none } else { Hold.of(path) }
 
-// Returns false if the other folder has a save that this copy has no right to replace.
-fn Folder.change_to(edit self, take other: Folder) -> Bool {
-  if other.contents is not none and other.contents != @contents { return false }
-  self = other
-  true
+  own = Held.own_save()
+  found = read_save(path, max_bytes: max(own.latest?.size else 0, own.tried?.size else 0))
+  if found is not none and found != own.latest and found != own.tried {
+    fail io.error(file_in(path), :changed)
+  }
+
+  if take new_hold is some(hold) { Held.change_to(hold) }
+  found
 }
 
-fn Folder.remember(edit self, take contents: List<u8>) { @contents = contents }
+fn Folder.is_same_as(self, other: io.Stat) -> Bool { @hold.identity.is_same_file(other) }
+
+fn Folder.change_to(edit self, take hold: Hold) { @hold = hold }
+
+fn Folder.own_save(self) -> OwnSave { @own }
+
+fn Folder.remember(edit self, take own: OwnSave) { @own = own }
