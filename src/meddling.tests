@@ -259,3 +259,45 @@ test "a save that seemed to fail is still the program's own to replace" with sce
     check_shows(sit_down(), "", ["Welcome back to marsh 2.", "11:00"])
   })
 }
+
+test "q writes the game and the log again if the save has gone" with scenarios {
+  scenarios.run(main.main, autostart: false, () => {
+    var sitting = sit_down("--seed 1")
+    _ = press(sitting, "\rbayB>")
+    io.remove(save_path())
+    quit(sitting)
+    check_resumes_sample()
+
+    sitting = sit_down()
+    _ = press(sitting, "ay")
+    io.remove(save_path())
+    quit(sitting)
+    sitting = sit_down()
+    expect screen(sitting).contains("You peddle cheese")
+    expect log_lines(press(sitting, "l"))[0] == "Played 2, won 0"
+  })
+}
+
+test "q asks if the folder has gone, or holds another save" with scenarios {
+  scenarios.run(main.main, autostart: false, () => {
+    sample = make_sample()
+    sitting = sit_down("--seed 2")
+    _ = press(sitting, "\rb")
+    has_gone = each(true, false)
+    if has_gone { io.remove_tree("games") } else { overwrite(sample) }
+    check_shows(sitting, "q", ["Quit without saving?"])
+    quit(sitting, "y")
+    expect if has_gone { not io.exists("games") } else { current_save() == sample }
+  })
+}
+
+test "with nothing to keep, q writes nothing and asks nothing" with scenarios {
+  scenarios.run(main.main, autostart: false, () => {
+    sample = make_sample()
+    sitting = sit_down()
+    if each(false, true) { write_file(save_file, sample) }
+    before = folder_contents()
+    quit(sitting)
+    expect folder_contents() == before
+  })
+}
