@@ -2,7 +2,7 @@
 import file_details
 import io
 import sim
-import server/scenarios { HostProcess, read_file_bytes, write_file }
+import server/scenarios { HostProcess, read_file_bytes, set_disk_fault, write_file }
 import ./main
 import ./sittings { check_shows, press, quit, refusal, save_file, screen, sit_down }
 import ./typing { log_lines }
@@ -299,5 +299,49 @@ test "with nothing to keep, q writes nothing and asks nothing" with scenarios {
     before = folder_contents()
     quit(sitting)
     expect folder_contents() == before
+  })
+}
+
+test "wherever she is and whatever became of the save, q asks unless it's there for next time"
+    with scenarios {
+  scenarios.run(main.main, autostart: false, () => {
+    var (sitting, backups) = play_with_backups()
+
+    // The board, the log, a question, a new board and the ending.
+    _ = press(sitting, each("", "l", "a", "ay", "w".repeat(99)))
+    if each(false, true) {
+      sitting.signal(:kill)
+      sitting = sit_down()
+    }
+
+    backups.latest = current_save()
+    leaving = each(Leaving.all)
+    leaving.leave(backups)
+    if leaving.is_in_the_way {
+      before = folder_contents()
+      check_shows(sitting, "q", ["Quit without saving?"])
+      quit(sitting, "y")
+      expect folder_contents() == before
+    } else {
+      quit(sitting)
+      expect current_save() == backups.latest
+    }
+  })
+}
+
+test "q needs no room on the disk unless the save has gone" with scenarios {
+  scenarios.run(main.main, autostart: false, () => {
+    (sitting, _) = play_with_backups()
+    has_gone = each(false, true)
+    if has_gone { io.remove(save_path()) }
+    set_disk_fault(:full, optional: true)
+    if has_gone {
+      check_shows(sitting, "q", ["Quit without saving?"])
+      check_shows(sitting, "n", ["Not saved"])
+      set_disk_fault(:ok)
+    }
+
+    quit(sitting)
+    check_shows(sit_down(), "", ["Welcome back to marsh 2.", "9:00"])
   })
 }
