@@ -21,6 +21,7 @@ None.
 15. A trade and its taking back leave my purse, my pack and every price exactly as they were.
 16. Taking back never changes the clock, where I stand, or anything about a troll.
 17. The program never writes over a save that it didn't read or write itself. README.md gives the one limit.
+18. If `q` quits without asking, the next start finds my game and my log.
 
 ## Other rules
 - A day runs from 8:00 to 18:00. A move that runs past dusk ends the next morning.
@@ -53,7 +54,7 @@ None.
 - With a game under way, `n`, `a` and a different `--seed` ask "Give up marsh 1 on day 3?" `y` ends it and opens the new board, `n` or Esc returns to it, and `q` quits and keeps it. No other key counts meanwhile. In a window that's too small, the question waits.
 - The log begins "Played 3, won 1", counting every game that has ever ended, and lists the latest fifteen, newest first. An empty one has "Played 0, won 0" and "No games yet."
 - A win's time is when she began the winning move, and her best on a marsh is her earliest win there. Both endings show it, counting this game. It's "A new best" only if it beat an older one, so neither a first win nor a tie is.
-- After a save fails, the board or the ending says "Not saved" until one succeeds, even in the next game. Each move tries again, as do taking back, giving up and `q`, which asks "Quit without saving?" if that fails too. A refused move and Ctrl-C don't try.
+- After a save fails, the board or the ending says "Not saved" until one succeeds, even in the next game. Each move tries again, as do taking back, giving up and `q`, which asks "Quit without saving?" if that fails too. A refused move and Ctrl-C don't try. A `q` that can't put back a missing save counts as a save that failed.
 - The program knows its save by the bytes. A copy of the one that it last read or wrote counts as its own, and an earlier one from the same game doesn't.
 - The folder is made only as the program starts, and a missing home folder is never made. If the folder goes during play, saves fail until there's one again that no other copy is using or has saved in.
 - Nothing is cut off at 80 by 24, even with the longest seed.

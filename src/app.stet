@@ -76,6 +76,13 @@ pub fn App.save(edit self, write: fn(Saved) -> Bool) {
   }
 }
 
+// Like `save`, but doesn't trust that the latest save is still there. `is_intact` looks.
+pub fn App.make_sure_saved(edit self, write: fn(Saved) -> Bool, is_intact: fn() -> Bool) {
+  has_anything_to_keep = @game.is_under_way() or not @log.entries.is_empty()
+  if @saving == :done and has_anything_to_keep and not is_intact() { @saving = :due }
+  @save(write)
+}
+
 pub fn random_seed() -> Int { Random.below(random_seeds) }
 
 // Opens a new board, unless she would have to give up a game for it.

@@ -107,6 +107,11 @@ pub fn save(path: Path, saved: Saved) {
   Held.remember(OwnSave { latest: contents })
 }
 
+// Whether the save that this copy last read or wrote is sure to be there.
+pub fn has_own_save(path: Path) -> Bool {
+  (find_own_save(path) catch _ { none }) is not none
+}
+
 // Returns none if the folder has no save. Fails unless this copy may save there.
 fn find_own_save(path: Path) -> List<u8>? {
   // A lock stays with a folder that's moved or removed, and doesn't cover one made in its place.

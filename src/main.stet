@@ -29,10 +29,14 @@ const time_to_stop = 5s
 fn run_on_screen(edit app: App, saves: Path) -> ui.Ending {
   (ending, received) = terminal.full_screen(time_to_stop, screen => with ScreenIo = screen.io() {
     ui.run(edit app, (edit draft, edit provider) => with ui.View = edit provider {
-      view.show(edit draft, saved => {
-        folder.save(saves, saved) catch _ { return false }
-        true
-      })
+      view.show(
+        edit draft,
+        write: saved => {
+          folder.save(saves, saved) catch _ { return false }
+          true
+        },
+        is_intact: () => folder.has_own_save(saves),
+      )
     })
   })
 

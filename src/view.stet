@@ -27,8 +27,8 @@ table selling_keys(cheese: Cheese) -> (Char, Char) {
 }
 
 // This runs again after every key, so the state may change only inside a handler. `write` saves,
-// and returns whether that worked.
-pub fn show(edit state: App, write: fn(Saved) -> Bool) {
+// and returns whether that worked. `is_intact` returns whether the latest save is still there.
+pub fn show(edit state: App, write: fn(Saved) -> Bool, is_intact: fn() -> Bool) {
   ui.with_size((columns, rows) => {
     if columns < screen_columns or rows < screen_rows {
       ui.text(
@@ -38,12 +38,12 @@ pub fn show(edit state: App, write: fn(Saved) -> Bool) {
       margins = ((columns - screen_columns) / 2, (rows - screen_rows) / 2)
       ui.column(height: :fill, padding: margins, () => current_page(edit state))
       if state.question is some(:give_up(next_seed)) {
-        give_up_dialog(edit state, next_seed, write)
+        give_up_dialog(edit state, next_seed, write, is_intact)
       }
     }
   })
 
-  if ui.is_pressed(:char('q')) { quit_if_saved(edit state, write) }
+  if ui.is_pressed(:char('q')) { quit_if_saved(edit state, write, is_intact) }
   if state.question == :quit_unsaved { quit_dialog(edit state) }
 
   // Only a handler makes a save due, so this runs once for each change, before it's painted.
@@ -74,17 +74,22 @@ fn current_page(edit state: App) {
   if ui.is_pressed(:enter) or ui.is_pressed(:escape) { state.page = :board }
 }
 
-fn quit_if_saved(edit state: App, write: fn(Saved) -> Bool) {
-  state.save(write)
+fn quit_if_saved(edit state: App, write: fn(Saved) -> Bool, is_intact: fn() -> Bool) {
+  state.make_sure_saved(write, is_intact)
   if state.saving == :done { ui.quit() } else { state.question = :quit_unsaved }
 }
 
-fn give_up_dialog(edit state: App, next_seed: Int, write: fn(Saved) -> Bool) {
+fn give_up_dialog(
+  edit state: App,
+  next_seed: Int,
+  write: fn(Saved) -> Bool,
+  is_intact: fn() -> Bool,
+) {
   title = "Give up marsh {state.seed} on day {state.game.marsh.time.day() + 1}?"
   ui.dialog("give up", title, () => {
     if ui.is_pressed(:char('y'), help: "give up") { state.start(next_seed) }
     handle_no(edit state)
-    if ui.is_pressed(:char('q'), help: "quit") { quit_if_saved(edit state, write) }
+    if ui.is_pressed(:char('q'), help: "quit") { quit_if_saved(edit state, write, is_intact) }
     ui.key_help()
   })
 }

@@ -34,7 +34,7 @@ fn type_into(
   var session = ui.Session.new(size)
   session.send_keys(keys)
   frame = session.render((edit provider) => with ui.View = edit provider {
-    show(edit state, _ => can_save)
+    show(edit state, _ => can_save, is_intact: () => true)
   })
 
   frame.text()
@@ -333,7 +333,7 @@ test "q quits at once, unless something can't be saved" {
   var state = App.new(1), session = ui.Session.new((80, 24))
   session.send_keys(keys)
   _ = session.render((edit provider) => with ui.View = edit provider {
-    show(edit state, _ => can_save)
+    show(edit state, _ => can_save, is_intact: () => true)
   })
 
   expect session.has_quit() == (can_save or quits_unsaved)
@@ -643,7 +643,7 @@ test "each move, taking back and game given up is saved once, and no other key s
     show(edit state, _ => {
       tries += 1
       can_save
-    })
+    }, is_intact: () => true)
   })
 
   expect tries == saves
