@@ -1,7 +1,10 @@
 // Arrows whose bytes arrive in pieces, as they can on a slow connection.
+import extra/term_ui as ui
 import server/scenarios { HostProcess, wait }
+import ./app { App }
 import ./main
 import ./sittings { check_shows, press, sit_down }
+import ./view
 
 fn send_slowly(sitting: HostProcess, pieces: Str) {
   for piece in pieces.words() {
@@ -36,4 +39,44 @@ test "a capital still counts after Esc alone, or after a whole arrow" with scena
     check_shows(sitting, "", ["Purse 16", "Pack 8/8 8 0 0"])
     check_shows(sitting, "\x1b[CC", ["← Curdle", "8:20", "Purse 31"])
   })
+}
+
+// Returns the screen after these bytes, and a gap that's too long for them to join the next.
+fn send(edit state: App, bytes: Str) -> Text {
+  var session = ui.Session.new((80, 24))
+  session.send_keys(bytes)
+  frame = session.render((edit provider) => with ui.View = edit provider {
+    view.show(edit state, _ => true, is_intact: () => true)
+  })
+
+  frame.text()
+}
+
+// Sends each piece to one game, and all but the last letters of arrows to its twin. There an x,
+// which does nothing, keeps each piece from being taken for part of the next.
+fn check_pieces(opening: Str, pieces: [Str]) {
+  var state = App.new(1), sent = ""
+  _ = send(edit state, opening)
+  var twin = copy state
+  for piece in pieces {
+    ends_arrow =
+      piece is "A" | "B" | "C" | "D" and (sent.ends_with("\x1b[") or sent.ends_with("\x1bO"))
+    if not ends_arrow { _ = send(edit twin, piece) }
+    expect send(edit state, piece) == send(edit twin, "x")
+    sent.add(piece)
+  }
+}
+
+// Each leaves her able to buy and to sell: on the board, or behind a page or a question.
+const openings: [Str] = ["bb", "bb?", "bbl", "bba"]
+
+const some_keys: [Str] = ["\x1b", "[", "O", "\x1b[", "\x1bO", "B", "C", "c", "\x1b[C"]
+
+test "of any three pieces, just the last letter of an arrow does nothing" {
+  check_pieces(each(openings), [each(some_keys), each(some_keys), each(some_keys)])
+}
+
+test "and so it is in any longer run of keys" (choices: [u8; 60]) {
+  keys = some_keys + ["A", "D", "b", "u", "l", "a", "\r", "\x1bOD", "\x1b[D"]
+  check_pieces("bb", choices.map(choice => keys[choice % keys.size]))
 }
