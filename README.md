@@ -20,6 +20,8 @@ It needs a UTF-8 terminal of at least 80 by 24. Time passes only when you move, 
 | `n`, `a` | Start a new marsh, or this one again |
 | `t`, `l`, `?`, `q` | The trolls' takings, the log, help, quit |
 
+A terminal sends an arrow as Esc, then `[` or `O`, then a capital, and on a slow connection those can arrive apart. So after Esc and then `[` or `O`, an `A`, `B`, `C` or `D` does nothing, however long the gaps, unless they came fast enough to be read as an arrow. Its Esc may still close a page or a question. Other keys that arrive in pieces may still count as letters.
+
 ## Saving, and the log
 Each move is saved before the screen shows it, so you can quit, press Ctrl-C or close the terminal, and the next start resumes your game, with all that you could still take back. One game is under way at a time, from its first move until it ends, even if you take that move back. `n`, `a` and a different `--seed` ask before they give it up.
 

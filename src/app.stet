@@ -1,4 +1,5 @@
 // The state of the interface around a game.
+import ./arrows { ArrowSoFar }
 import ./delta { Crossing, Footbridge, Island }
 import ./game { Game, Move, Refusal, is_as_it_was, is_one_trade_on }
 import ./logbook { Entry, Logbook, outcome_of }
@@ -26,6 +27,7 @@ pub data App {
   saving: Saving = :done,
   page: Page = :board,
   question: Question? = none,
+  arrow: ArrowSoFar = :nothing,
   // What the last key did, or why it did nothing.
   message: Text = "",
   is_refusal: Bool = false,

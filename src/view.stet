@@ -29,6 +29,12 @@ table selling_keys(cheese: Cheese) -> (Char, Char) {
 // This runs again after every key, so the state may change only inside a handler. `write` saves,
 // and returns whether that worked. `is_intact` returns whether the latest save is still there.
 pub fn show(edit state: App, write: fn(Saved) -> Bool, is_intact: fn() -> Bool) {
+  // The letter that ends a slow arrow does nothing, or it might buy or sell.
+  ui.intercept_keys(event => {
+    state.arrow = state.arrow.after(event)
+    state.arrow == :whole
+  })
+
   ui.with_size((columns, rows) => {
     if columns < screen_columns or rows < screen_rows {
       ui.text(
