@@ -22,6 +22,7 @@ None.
 16. Taking back never changes the clock, where I stand, or anything about a troll.
 17. The program never writes over a save that it didn't read or write itself. README.md gives the one limit.
 18. If `q` quits without asking, the next start finds my game and my log.
+19. A refused start prints one line, and changes nothing. README.md gives the two limits.
 
 ## Other rules
 - A day runs from 8:00 to 18:00. A move that runs past dusk ends the next morning.
@@ -56,5 +57,5 @@ None.
 - A win's time is when she began the winning move, and her best on a marsh is her earliest win there. Both endings show it, counting this game. It's "A new best" only if it beat an older one, so neither a first win nor a tie is.
 - After a save fails, the board or the ending says "Not saved" until one succeeds, even in the next game. Each move tries again, as do taking back, giving up and `q`, which asks "Quit without saving?" if that fails too. A refused move and Ctrl-C don't try. A `q` that can't put back a missing save counts as a save that failed.
 - The program knows its save by the bytes. A copy of the one that it last read or wrote counts as its own, and an earlier one from the same game doesn't.
-- The folder is made only as the program starts, and a missing home folder is never made. If the folder goes during play, saves fail until there's one again that no other copy is using or has saved in.
+- The folder is made only as the program starts, and only if there's a terminal to play on. A missing home folder is never made. If the folder goes during play, saves fail until there's one again that no other copy is using or has saved in.
 - Nothing is cut off at 80 by 24, even with the longest seed.

@@ -31,6 +31,8 @@ Both are kept in the file price-of-bridges.save, in the folder `.price-of-bridge
 
 - If there's no folder that it can make or read, if what's saved is damaged, or if another copy is already running there, the program says so in one line, changes nothing and exits with 1. To start afresh after damage, remove the file that it names. The log goes with it.
 - A save that's a symbolic link is refused in the same way, wherever it leads. Give `--saves` the folder that has the save itself. That folder may be reached through a link.
+- If the path goes into a folder and back out by `..`, only its last folder is made. So `q/../r` needs q, and `q/../s/t` needs s too. `../s/t` needs neither.
+- Two refusals are less tidy. A path such as `link/..`, which goes through a link inside a folder that the program may use, can get a line from the runtime before the program's own. And if the disk refuses one of several new folders, as for a name that's too long, those above it stay.
 - If a save fails during play, the move stands, and the board or the ending says "Not saved". Each later move tries again, and so does `q`, which asks before quitting if that fails too. The first save that works catches up on everything.
 - With a game under way or any game in the log, `q` makes sure that they're saved. If the save has gone, it writes it again, and if it can't, it asks "Quit without saving?" Ctrl-C stops at once, and neither looks nor tries again.
 - The program replaces only the save that it last read or wrote, or writes one where there's none. If you put anything else under that name during play, even a damaged file or a link, it's left as it is, and saves fail until you take it away. So to restore a save, quit first.

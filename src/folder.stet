@@ -1,9 +1,9 @@
 // The folder that holds what's saved, which one copy of the program uses at a time.
 import file_changes { Snapshot }
-import file_details
 import io
 import settings
 import system { FsError }
+import unix { FileInfo }
 import ./saved { Saved }
 
 // A copy that has just been killed may need a moment to let go of the folder.
@@ -37,11 +37,29 @@ pub fn in_home() -> Path {
   path = (settings.path("HOME/.price-of-bridges") catch _ { fail no_home }) else fail no_home
 
   // Left to itself, `Folder.open` would make a missing home too. It reports any other failure.
-  file_details.make_folder(path, 0o777) catch e {
-    if e.reason is :missing { fail no_home }
+  if FileInfo.open_parent(path, :read) is :failed(:missing) { fail no_home }
+  path
+}
+
+// Whether `Folder.open` would have to make the folder. Ask first, since this changes nothing, and
+// refuses the paths that aren't safe to try.
+pub fn is_missing(path: Path) -> Bool {
+  if (io.stat(path) catch e { fail no_folder(path, e.reason) }) is not none { return false }
+
+  // Making the folders above q/../r starts with a look at q/.., and if there's no q, the runtime
+  // denies that in a line of its own. Nor may the program look at q.
+  if FileInfo.open_parent(path, :read) is :failed(reason) {
+    if reason is not :missing or turns_back(path) { fail no_folder(path, reason) }
   }
 
-  path
+  true
+}
+
+// Whether the path goes into a folder, and later out of one by `..`.
+fn turns_back(path: Path) -> Bool {
+  names = path.display().split('/').filter(name => name is not "" | ".")
+  first_in = names.find_where(name => name != "..") else return false
+  names[first_in..].has("..")
 }
 
 pub fn Folder.open(path: Path) -> (Folder, Saved) {
@@ -53,14 +71,15 @@ pub fn Folder.open(path: Path) -> (Folder, Saved) {
 }
 
 fn Hold.of(path: Path) -> Hold {
-  lock = io.lock("{path}/", time_to_let_go) catch e {
+  {
+    folder = io.Folder.open_to_edit(path)
+    Hold {
+      lock: folder.lock(time_to_let_go),
+      identity: folder.stat() else fail io.error(path, :missing),
+    }
+  } catch e {
     if e.reason is not :busy { fail no_folder(path, e.reason) }
     fail Unusable { message: "another copy is already running with the folder {path}" }
-  }
-
-  match Disk.stat_file(lock.file) {
-    :ok(identity) => Hold { lock, identity }
-    :failed(reason) => fail no_folder(path, reason)
   }
 }
 

@@ -47,9 +47,19 @@ fn run_on_screen(edit app: App, saves: Path) -> ui.Ending {
 
 fn refuse(problem: folder.Unusable) -> u8 { io.report(1, "price-of-bridges: {problem.message}") }
 
+fn has_terminal() -> Bool {
+  Terminal.is_terminal(:input) and Terminal.is_terminal(:output)
+}
+
 pub fn main() -> u8 {
   options = cli.read<Options>("price-of-bridges") catch e { return cli.report(e) }
   saves = options.saves?.path() else (folder.in_home() catch e { return refuse(e) })
+
+  // A start that's refused changes nothing, so no folder is made without a terminal to play on.
+  if (folder.is_missing(saves) catch e { return refuse(e) }) and not has_terminal() {
+    return io.report(1, "price-of-bridges: can't use the terminal: {terminal.NoTerminal {}}")
+  }
+
   (held, saved) = Folder.open(saves) catch e { return refuse(e) }
   var app = App.open(saved, options.seed, random_seed())
   ending = with folder.Held = take held {
