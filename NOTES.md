@@ -9,7 +9,7 @@ None.
 3. Every coin paid in toll, by me or by a villager, is in exactly one troll's takings. Coins spent on cheese or timber go to no troll.
 4. My purse changes only by what I earn and spend, and I never owe anything.
 5. A move that's refused costs me nothing, and no move counts once the game is over.
-6. I win by earning the boat's price within ten days. Outwitting the trolls can do that, and taking the quickest way whatever it costs can't.
+6. I win by earning the boat's price within ten days. Outwitting the trolls can do that, and the tests' simple player, who ignores tolls, can't.
 7. Whatever a troll took in the last two hours, he treats his trade as slow just when he took nothing, or less than half of what he took in the hour before. Half is exact, so 4 after 9 is slow, and 4 after 8 isn't.
 8. Slow trade alone never takes a toll below the floor that I have taught him.
 9. When the hour changes after I go round a troll, neither his toll nor his floor is higher than it would have been had he not seen that detour.
@@ -47,7 +47,7 @@ None.
 - Taking back says "Taken back: you sold 8 wheels of curd for 18 coins." or "Taken back: you bought 1 wheel of marbled for 9 coins.", and then any of the hour's news that was showing. With nothing to take back, it's refused: "There's no trade to take back."
 - An odd job takes an hour and pays 2 coins in advance, so she's never stranded. One that wins her the boat does so on the day that she starts it, even in the last hour of day 10.
 - She wins the moment that her purse holds 1,500 coins, wherever she is. Unsold cheese counts for nothing.
-- A careful trader may win without a bluff, a ford or a repair, since shopping among the trolls is one way to outwit them.
+- A careful trader may win without a bluff, a ford or a repair, since shopping among the trolls is one way to outwit them. So may a fixed round that fools trolls on its way.
 - The seed chooses the trolls' tempers, the markets' order and the villagers' errands. The map is always the same.
 - The hour's news is never cut off. If it needs the last row, the list of keys gives way.
 - A game is under way from its first move, even a purchase that she takes back (rule 14), until it ends. A refused move doesn't count. Each move is saved before the screen shows it, and so are taking back and giving up.

@@ -42,7 +42,7 @@ Both are kept in the file price-of-bridges.save, in the folder `.price-of-bridge
 The rules under the headings below are proved. They all rely on four things that are only tested:
 - **The keys:** that each makes the right move, that `B`, `C`, `S` and `M` come to the same as trading a wheel at a time, and that looking at another page changes nothing.
 - **The screen:** that its figures and messages are the game's.
-- **The disk:** that every move is saved, that the next start finds the same game and log, and that no save is written over by mistake.
+- **The disk:** that every move is saved, that the next start finds the same game and log, that `q` makes sure of that, and that no save is written over by mistake.
 - **That no move crashes or hangs.**
 
 ### The trolls
@@ -82,9 +82,11 @@ The rules under the headings below are proved. They all rely on four things that
 ## What's only tested
 Besides the jobs named above: how far a toll moves for any other reason, and the order of the markets. Whole games, some with trades taken back, are compared move by move with a plain version of the rules in src/model.tests. It shares the map, the seed's draws and the villagers' choice of route with the real game, and the routes have tests of their own.
 
-The keys and the screen are tested through whole games, including that the chart's signs and the list of ways out show the toll that you pay. Each move's key is also pressed on every island with every possible load of cheese, and has to make the move that the help gives it. The board's times for planks and tides are tested at every moment of the ten days, against when the way really opens or closes. The balance is tested too: on eight marshes, a simple player who uses detours, fords and repairs wins in the last three days, and one who takes the quickest way whatever it costs doesn't save half a boat. But a careful trader can win with no tricks, by spreading her custom over the trolls.
+The keys and the screen are tested through whole games, including that the chart's signs and the list of ways out show the toll that you pay. Each move's key is also pressed on every island with every possible load of cheese, and has to make the move that the help gives it. Arrows are sent in pieces, among other keys and behind pages and questions. The board's times for planks and tides are tested at every moment of the ten days, against when the way really opens or closes. The balance is tested too: on eight marshes, a simple player who ignores tolls doesn't save half a boat, and one who uses detours, fords and repairs wins in the last three days. But a careful trader can win with no tricks, by spreading her custom over the trolls.
 
 Saving is tested on five whole games, each saved and resumed at every move beside a twin that never stops, and on three more in which trades are taken back. The real program also runs on a simulated machine, with two copies at once, a full disk, and a folder that's moved away during play. There a kill, a power cut or a disk error strikes during the save of a first move, a later move, a last move, taking back and giving up. The next start has to find the game and the log as they were just before or just after it, and after it if the screen showed it with no warning.
 
+On that machine the save is also removed, replaced, damaged and linked, before a move and before `q`, and another save arrives at each file operation of a move. The built program is started with some 400 odd paths, to see what a refusal prints and leaves behind.
+
 ## The code
-src/game.stet has the peddler's moves, src/marsh.stet the world around her, and src/troll.stet one troll's mind. src/view.stet has the layout and the keys. src/logbook.stet has the log, src/saved.stet what's saved, and src/folder.stet the disk. saved/ records the saved types, so run `stet accept` after changing one. NOTES.md lists the rules.
+src/game.stet has the peddler's moves, src/marsh.stet the world around her, and src/troll.stet one troll's mind. src/view.stet has the layout and the keys, and src/arrows.stet spots a slow arrow. src/logbook.stet has the log, src/saved.stet what's saved, and src/folder.stet the disk. saved/ records the saved types, so run `stet accept` after changing one. NOTES.md lists the rules.
