@@ -128,9 +128,8 @@ fn what_is_saved() -> List<Text> {
   [status] + log_lines(press(sitting, "l"))
 }
 
-test "whenever a kill, a power cut or a disk error comes, no game is lost or logged twice"
-    with scenarios {
-  set_time_limit(120s)
+// Has a kill, a power cut or a disk error strike during one of these steps.
+fn check_faults_in_step(at: Size) {
   fresh = "Day 1 of 10 8:00 Low water at 9:00 Purse 40 Boat 1500"
   bought = fresh.replace("40", "37")
   (lost, given_up) = ("Marsh 1: 1463 short", "Marsh 1: gave up on day 1")
@@ -158,7 +157,6 @@ test "whenever a kill, a power cut or a disk error comes, no game is lost or log
   scenarios.run(main.main, autostart: false, () => {
     sitting = sit_down("--seed 1")
     _ = press(sitting, "\r" + "w".repeat(99))
-    at = each(0..steps.size)
     for (earlier_keys, _) in steps[..at] { _ = press(sitting, earlier_keys) }
     (keys, shows) = steps[at]
     shown = simulate(() => press(sitting, keys))
@@ -168,6 +166,17 @@ test "whenever a kill, a power cut or a disk error comes, no game is lost or log
     found = what_is_saved()
     expect found == states[at + 1] or (found == states[at] and not is_shown_as_saved)
   })
+}
+
+test "whenever a fault comes as a game ends or begins, none is lost or logged twice"
+    with scenarios {
+  set_time_limit(120s)
+  check_faults_in_step(each(0..3))
+}
+
+test "nor when it comes as she takes back, buys again or gives up" with scenarios {
+  set_time_limit(120s)
+  check_faults_in_step(each(3..6))
 }
 
 test "another seed asks before it takes the saved game's place" with scenarios {
