@@ -345,3 +345,30 @@ test "q needs no room on the disk unless the save has gone" with scenarios {
     check_shows(sit_down(), "", ["Welcome back to marsh 2.", "9:00"])
   })
 }
+
+test "Ctrl-C neither asks nor tries a failed save again" with scenarios {
+  scenarios.run(main.main, autostart: false, () => {
+    sitting = sit_down("--seed 1")
+    _ = press(sitting, "\r>")
+    overwrite("hello")
+    check_shows(sitting, "w", ["Not saved"])
+    io.remove(save_path())
+    _ = press(sitting, "\x03")
+    expect sitting.wait_for_exit(1s) == 130 and io.list_names("games").is_empty()
+    expect not sitting.terminal_output().contains("without saving")
+  })
+}
+
+test "q asks about a failed save even in a window that's too small" with scenarios {
+  scenarios.run(main.main, autostart: false, () => {
+    sitting = sit_down("--seed 1")
+    _ = press(sitting, "\r>")
+    overwrite("hello")
+    sitting.resize(79, 24)
+    check_shows(sitting, "q", ["Quit without saving?"])
+    request = press(sitting, "n")
+    expect request.contains("Enlarge") and not request.contains("Quit without saving?")
+    quit(sitting, "qy")
+    expect current_save() == "hello".bytes
+  })
+}

@@ -88,6 +88,26 @@ test "the trolls forget nothing, though the program is killed after every move" 
   })
 }
 
+test "a move is saved on every island" with scenarios {
+  scenarios.run(main.main, autostart: false, () => {
+    var sitting = first_board()
+    for (key, time, purse) in [
+      (">", "8:20", 37),
+      (">", "8:40", 34),
+      ("v", "9:00", 31),
+      ("v", "10:00", 31),
+      ("<", "10:20", 27),
+      ("<", "11:20", 27),
+      ("^", "11:40", 23),
+      (">", "12:00", 20),
+    ] {
+      _ = press(sitting, key)
+      sitting = kill_and_restart(sitting)
+      check_shows(sitting, "", ["Day 1 of 10 {time}", "Purse {purse}"])
+    }
+  })
+}
+
 test "a game that's killed at its ending is logged, and can't be played on" with scenarios {
   scenarios.run(main.main, autostart: false, () => {
     var sitting = sit_down("--seed 1")
@@ -325,6 +345,14 @@ test "with no home folder, it suggests --saves and makes nothing" with scenarios
       expect not main_host().edit_disk((edit disk) => disk.is_folder("/ann"))
     },
   )
+}
+
+test "a seed that isn't a number is refused, and no folder is made" with scenarios {
+  scenarios.run(main.main, autostart: false, () => {
+    ended = run_command("--seed abc --saves new", has_terminal: each(true, false))
+    expect ended.exit_code == 2 and ended.stderr.contains("--seed has to be an integer")
+    expect not io.exists("new")
+  })
 }
 
 test "--help and the help page tell of saving, giving up and the log" with scenarios {
