@@ -7,8 +7,8 @@ const file = "games/price-of-bridges.save"
 const log = Logbook { entries: [Entry { seed: 1, outcome: :short(5) }] }
 
 fn save_log(path: Path) {
-  (held, _) = Folder.open(path)
-  with Held = take held { save(path, Saved { log }) }
+  var (folder, _) = Folder.open(path)
+  folder.save(Saved { log })
 }
 
 fn complaint() -> Text {

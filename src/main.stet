@@ -8,6 +8,7 @@ import terminal
 import extra/term_ui as ui
 import ./app { App, random_seed }
 import ./folder { Folder }
+import ./held
 import ./view
 
 // Peddle cheese across a marsh of troll bridges, and earn a boat in ten days.
@@ -26,17 +27,10 @@ Options is cli.Cli { seed as "--seed N", saves as "--saves DIR" }
 const time_to_stop = 5s
 
 // Takes over the terminal, runs the view until it ends, and then puts the terminal back.
-fn run_on_screen(edit app: App, saves: Path) -> ui.Ending {
+fn run_on_screen(edit app: App) -> ui.Ending {
   (ending, received) = terminal.full_screen(time_to_stop, screen => with ScreenIo = screen.io() {
     ui.run(edit app, (edit draft, edit provider) => with ui.View = edit provider {
-      view.show(
-        edit draft,
-        write: saved => {
-          folder.save(saves, saved) catch _ { return false }
-          true
-        },
-        is_intact: () => folder.has_own_save(saves),
-      )
+      view.show(edit draft, write: saved => held.write(saved), is_intact: () => held.reclaim())
     })
   })
 
@@ -60,10 +54,10 @@ pub fn main() -> u8 {
     return io.report(1, "price-of-bridges: can't use the terminal: {terminal.NoTerminal {}}")
   }
 
-  (held, saved) = Folder.open(saves) catch e { return refuse(e) }
+  (opened, saved) = Folder.open(saves) catch e { return refuse(e) }
   var app = App.open(saved, options.seed, random_seed())
-  ending = with folder.Held = take held {
-    run_on_screen(edit app, saves) catch e {
+  ending = with held.Held = held.Shelf { folder: opened } {
+    run_on_screen(edit app) catch e {
       return io.report(1, "price-of-bridges: can't use the terminal: {e}")
     }
   }
