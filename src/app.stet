@@ -6,7 +6,7 @@ import ./logbook { Entry, Logbook, outcome_of }
 import ./market { Cheese }
 import ./marsh { is_bank }
 import ./news
-import ./saved { Saved, UnderWay }
+import ./saved { Saved, Store, UnderWay }
 
 // A random seed is kept short, so that it's easy to pass to a friend.
 const random_seeds = 100_000
@@ -71,18 +71,18 @@ pub fn App.to_saved(self) -> Saved {
   Saved { under_way: UnderWay { seed: @seed, game: @game, marsh_news: @marsh_news }, log: @log }
 }
 
-// Saves everything, unless it's saved already. `write` returns whether it worked.
-pub fn App.save(edit self, write: fn(Saved) -> Bool) {
+// Saves everything, unless it's saved already.
+pub fn App.save(edit self, edit store: any Store) {
   if @saving != :done {
-    @saving = if write(@to_saved()) { :done } else { :failed }
+    @saving = if store.write(@to_saved()) { :done } else { :failed }
   }
 }
 
-// Like `save`, but doesn't trust that the latest save is still there. `is_intact` looks.
-pub fn App.make_sure_saved(edit self, write: fn(Saved) -> Bool, is_intact: fn() -> Bool) {
+// Like `save`, but doesn't trust that the latest save is still there.
+pub fn App.make_sure_saved(edit self, edit store: any Store) {
   has_anything_to_keep = @game.is_under_way() or not @log.entries.is_empty()
-  if @saving == :done and has_anything_to_keep and not is_intact() { @saving = :due }
-  @save(write)
+  if @saving == :done and has_anything_to_keep and not store.reclaim() { @saving = :due }
+  @save(edit store)
 }
 
 pub fn random_seed() -> Int { Random.below(random_seeds) }

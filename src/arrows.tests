@@ -1,10 +1,9 @@
 // Arrows whose bytes arrive in pieces, as they can on a slow connection.
-import extra/term_ui as ui
 import server/scenarios { HostProcess, wait }
 import ./app { App }
 import ./main
 import ./sittings { check_shows, press, sit_down }
-import ./view
+import ./typing { type_into }
 
 fn send_slowly(sitting: HostProcess, pieces: Str) {
   for piece in pieces.words() {
@@ -41,28 +40,17 @@ test "a capital still counts after Esc alone, or after a whole arrow" with scena
   })
 }
 
-// Returns the screen after these bytes, and a gap that's too long for them to join the next.
-fn send(edit state: App, bytes: Str) -> Text {
-  var session = ui.Session.new((80, 24))
-  session.send_keys(bytes)
-  frame = session.render((edit provider) => with ui.View = edit provider {
-    view.show(edit state, _ => true, is_intact: () => true)
-  })
-
-  frame.text()
-}
-
 // Sends each piece to one game, and all but the last letters of arrows to its twin. There an x,
 // which does nothing, keeps each piece from being taken for part of the next.
 fn check_pieces(opening: Str, pieces: [Str]) {
   var state = App.new(1), sent = ""
-  _ = send(edit state, opening)
+  _ = type_into(edit state, opening)
   var twin = copy state
   for piece in pieces {
     ends_arrow =
       piece is "A" | "B" | "C" | "D" and (sent.ends_with("\x1b[") or sent.ends_with("\x1bO"))
-    if not ends_arrow { _ = send(edit twin, piece) }
-    expect send(edit state, piece) == send(edit twin, "x")
+    if not ends_arrow { _ = type_into(edit twin, piece) }
+    expect type_into(edit state, piece) == type_into(edit twin, "x")
     sent.add(piece)
   }
 }

@@ -1,7 +1,7 @@
 // Lets the view, which runs in a task of its own, save in the folder that main opened. What tasks
 // share can't wait for the disk, so the folder is taken off a shelf for each use, and put back.
 import ./folder { Folder }
-import ./saved { Saved }
+import ./saved { Saved, Store }
 
 pub data Shelf { folder: Folder? }
 
@@ -19,11 +19,16 @@ fn with_folder<E>(work: fn(edit Folder) -> Bool fails E) -> Bool {
   answer
 }
 
-pub fn write(saved: Saved) -> Bool {
-  with_folder((edit folder) => {
-    folder.save(saved)
-    true
-  })
-}
+// Stands for the folder that's on the shelf.
+pub data HeldFolder {}
 
-pub fn reclaim() -> Bool { with_folder((edit folder) => folder.reclaim() is not none) }
+pub HeldFolder is Store {
+  fn write(edit self, saved: Saved) -> Bool {
+    with_folder((edit folder) => {
+      folder.save(saved)
+      true
+    })
+  }
+
+  fn reclaim(edit self) -> Bool { with_folder((edit folder) => folder.reclaim() is not none) }
+}

@@ -8,7 +8,7 @@ import terminal
 import extra/term_ui as ui
 import ./app { App, random_seed }
 import ./folder { Folder }
-import ./held
+import ./held { Held, HeldFolder, Shelf }
 import ./view
 
 // Peddle cheese across a marsh of troll bridges, and earn a boat in ten days.
@@ -30,7 +30,8 @@ const time_to_stop = 5s
 fn run_on_screen(edit app: App) -> ui.Ending {
   (ending, received) = terminal.full_screen(time_to_stop, screen => with ScreenIo = screen.io() {
     ui.run(edit app, (edit draft, edit provider) => with ui.View = edit provider {
-      view.show(edit draft, write: saved => held.write(saved), is_intact: () => held.reclaim())
+      var store = HeldFolder {}
+      view.show(edit draft, edit store)
     })
   })
 
@@ -56,7 +57,7 @@ pub fn main() -> u8 {
 
   (opened, saved) = Folder.open(saves) catch e { return refuse(e) }
   var app = App.open(saved, options.seed, random_seed())
-  ending = with held.Held = held.Shelf { folder: opened } {
+  ending = with Held = Shelf { folder: opened } {
     run_on_screen(edit app) catch e {
       return io.report(1, "price-of-bridges: can't use the terminal: {e}")
     }

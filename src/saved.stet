@@ -13,6 +13,15 @@ pub data Saved { under_way: UnderWay? = none, log: Logbook = Logbook {} }
 
 pub Saved is Bytes { is_saved = true }
 
+// Where the game and the log are saved during a sitting.
+pub trait Store {
+  // Returns whether it worked.
+  write(edit self, saved: Saved) -> Bool
+
+  // Takes hold of the latest save again, and returns false if it has gone or been replaced.
+  reclaim(edit self) -> Bool
+}
+
 const heading = "The Price of Bridges\n"
 
 pub fn Saved.encode(self) -> List<u8> { sealed(bytes.encode(self)) }

@@ -1,4 +1,9 @@
-// Helpers for the tests that type keys and read the screen.
+// Helpers for the tests that type keys into the view, with no terminal, and read the screen.
+import extra/term_ui as ui
+import extra/tui { Frame }
+import ./app { App }
+import ./saved { Saved, Store }
+import ./view
 
 pub const up = "\x1b[A"
 pub const down = "\x1b[B"
@@ -18,6 +23,47 @@ pub const winning_keys = "B>vccvccccc>cB<ssss^ss^S>Bfm<mmmmvM>B^ss^ssssBv<vM^^<S
 // Lets a long walk be written with ^, v, < and > for the arrows.
 pub fn with_arrows(keys: Str) -> Text {
   keys.replace("^", up).replace("v", down).replace("<", left).replace(">", right)
+}
+
+// Counts the tries at saving, and keeps nothing.
+data FakeStore { can_save: Bool, tries: Size = 0 }
+
+FakeStore is Store {
+  fn write(edit self, _saved: Saved) -> Bool {
+    @tries += 1
+    @can_save
+  }
+
+  fn reclaim(edit self) -> Bool { true }
+}
+
+// What came of some keys.
+pub data Typed { frame: Frame, has_quit: Bool, tries_at_saving: Size }
+
+// The keys arrive together, and too long before the next call's for the two to make one arrow.
+pub fn run_view(
+  edit state: App,
+  keys: Str,
+  size: (Int, Int) = (80, 24),
+  can_save: Bool = true,
+) -> Typed {
+  var session = ui.Session.new(size), store = FakeStore { can_save }
+  session.send_keys(keys)
+  frame = session.render((edit provider) => with ui.View = edit provider {
+    view.show(edit state, edit store)
+  })
+
+  Typed { frame, has_quit: session.has_quit(), tries_at_saving: store.tries }
+}
+
+// Returns the text on the screen after these keys.
+pub fn type_into(
+  edit state: App,
+  keys: Str,
+  size: (Int, Int) = (80, 24),
+  can_save: Bool = true,
+) -> Text {
+  run_view(edit state, keys, size, can_save).frame.text()
 }
 
 pub fn unwrapped(screen: Str) -> Text { screen.words().list().join(" ") }

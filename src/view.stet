@@ -7,7 +7,7 @@ import ./delta { Direction }
 import ./market { Cheese }
 import ./pages
 import ./panels
-import ./saved { Saved }
+import ./saved { Store }
 
 const screen_columns = 80
 const screen_rows = 24
@@ -26,9 +26,8 @@ table selling_keys(cheese: Cheese) -> (Char, Char) {
   :marbled => ('m', 'M')
 }
 
-// This runs again after every key, so the state may change only inside a handler. `write` saves,
-// and returns whether that worked. `is_intact` returns whether the latest save is still there.
-pub fn show(edit state: App, write: fn(Saved) -> Bool, is_intact: fn() -> Bool) {
+// This runs again after every key, so the state may change only inside a handler.
+pub fn show(edit state: App, edit store: any Store) {
   // The letter that ends a slow arrow does nothing, or it might buy or sell.
   ui.intercept_keys(event => {
     state.arrow = state.arrow.after(event)
@@ -44,16 +43,16 @@ pub fn show(edit state: App, write: fn(Saved) -> Bool, is_intact: fn() -> Bool) 
       margins = ((columns - screen_columns) / 2, (rows - screen_rows) / 2)
       ui.column(height: :fill, padding: margins, () => current_page(edit state))
       if state.question is some(:give_up(next_seed)) {
-        give_up_dialog(edit state, next_seed, write, is_intact)
+        give_up_dialog(edit state, next_seed, edit store)
       }
     }
   })
 
-  if ui.is_pressed(:char('q')) { quit_if_saved(edit state, write, is_intact) }
+  if ui.is_pressed(:char('q')) { quit_if_saved(edit state, edit store) }
   if state.question == :quit_unsaved { quit_dialog(edit state) }
 
   // Only a handler makes a save due, so this runs once for each change, before it's painted.
-  if state.saving == :due { state.save(write) }
+  if state.saving == :due { state.save(edit store) }
 }
 
 fn current_page(edit state: App) {
@@ -80,22 +79,17 @@ fn current_page(edit state: App) {
   if ui.is_pressed(:enter) or ui.is_pressed(:escape) { state.page = :board }
 }
 
-fn quit_if_saved(edit state: App, write: fn(Saved) -> Bool, is_intact: fn() -> Bool) {
-  state.make_sure_saved(write, is_intact)
+fn quit_if_saved(edit state: App, edit store: any Store) {
+  state.make_sure_saved(edit store)
   if state.saving == :done { ui.quit() } else { state.question = :quit_unsaved }
 }
 
-fn give_up_dialog(
-  edit state: App,
-  next_seed: Int,
-  write: fn(Saved) -> Bool,
-  is_intact: fn() -> Bool,
-) {
+fn give_up_dialog(edit state: App, next_seed: Int, edit store: any Store) {
   title = "Give up marsh {state.seed} on day {state.game.marsh.time.day() + 1}?"
   ui.dialog("give up", title, () => {
     if ui.is_pressed(:char('y'), help: "give up") { state.start(next_seed) }
     handle_no(edit state)
-    if ui.is_pressed(:char('q'), help: "quit") { quit_if_saved(edit state, write, is_intact) }
+    if ui.is_pressed(:char('q'), help: "quit") { quit_if_saved(edit state, edit store) }
     ui.key_help()
   })
 }

@@ -9,7 +9,8 @@ import ./news
 import ./players { canny, heedless }
 import ./saved { Saved }
 import ./typing {
-  down, left, log_lines, page_lines, right, unwrapped, up, winning_keys, with_arrows,
+  down, left, log_lines, page_lines, right, run_view, type_into, unwrapped, up, winning_keys,
+  with_arrows,
 }
 import ./villagers { cheapest_routes }
 
@@ -23,21 +24,6 @@ fn island_after(keys: Str) -> Island {
   var state = App.new(1)
   _ = type_into(edit state, keys)
   state.game.island
-}
-
-fn type_into(
-  edit state: App,
-  keys: Str,
-  size: (Int, Int) = (80, 24),
-  can_save: Bool = true,
-) -> Text {
-  var session = ui.Session.new(size)
-  session.send_keys(keys)
-  frame = session.render((edit provider) => with ui.View = edit provider {
-    show(edit state, _ => can_save, is_intact: () => true)
-  })
-
-  frame.text()
 }
 
 test "the screen lists the ways off the island" {
@@ -330,13 +316,8 @@ test "q quits at once, unless something can't be saved" {
     ("wayq", false),
   )
 
-  var state = App.new(1), session = ui.Session.new((80, 24))
-  session.send_keys(keys)
-  _ = session.render((edit provider) => with ui.View = edit provider {
-    show(edit state, _ => can_save, is_intact: () => true)
-  })
-
-  expect session.has_quit() == (can_save or quits_unsaved)
+  var state = App.new(1)
+  expect run_view(edit state, keys, can_save: can_save).has_quit == (can_save or quits_unsaved)
 }
 
 test "no move is made behind the takings, the log, a question or the ending" {
@@ -636,17 +617,9 @@ test "each move, taking back and game given up is saved once, and no other key s
     ("Buu", 2),
     ("bwu", 2),
   )
-  can_save = each(true, false)
-  var state = App.new(1), session = ui.Session.new((80, 24)), tries = 0
-  session.send_keys(keys)
-  _ = session.render((edit provider) => with ui.View = edit provider {
-    show(edit state, _ => {
-      tries += 1
-      can_save
-    }, is_intact: () => true)
-  })
 
-  expect tries == saves
+  var state = App.new(1)
+  expect run_view(edit state, keys, can_save: each(true, false)).tries_at_saving == saves
 }
 
 test "whatever the seed, the last page shows it and every key" (seed: Int) {
