@@ -37,28 +37,14 @@ pub fn in_home() -> Path {
   path
 }
 
-// Whether `Folder.open` would have to make the folder. Ask first, since this changes nothing, and
-// refuses the paths that aren't safe to try.
-pub fn is_missing(path: Path) -> Bool {
-  if (io.stat(path) catch e { fail no_folder(path, e.reason) }) is not none { return false }
-
-  // Making the folders above q/../r starts with a look at q/.., and if there's no q, the runtime
-  // denies that in a line of its own. Nor may the program look at q.
-  if FileInfo.open_parent(path, :read) is :failed(reason) {
-    if reason is not :missing or turns_back(path) { fail no_folder(path, reason) }
+// Takes hold of the folder, and returns what's saved in it. A folder that's missing is made, unless
+// `before_making` fails.
+pub fn Folder.open<E>(path: Path, before_making: fn() fails E) -> (Folder, Saved) {
+  if (io.stat(path) catch e { fail no_folder(path, e.reason) }) is none {
+    refuse_unless_safe_to_make(path)
+    before_making()
   }
 
-  true
-}
-
-// Whether the path goes into a folder, and later out of one by `..`.
-fn turns_back(path: Path) -> Bool {
-  names = path.display().split('/').filter(name => name is not "" | ".")
-  first_in = names.find_where(name => name != "..") else return false
-  names[first_in..].has("..")
-}
-
-pub fn Folder.open(path: Path) -> (Folder, Saved) {
   io.make_folders(path) catch e { fail no_folder(path, e.reason) }
   var folder = Folder { path, hold: Hold.of(path), latest: none }
   folder.latest = folder.read_save()
@@ -96,6 +82,21 @@ pub fn Folder.reclaim(edit self) -> List<u8>? {
 
   if take new_hold is some(hold) { @hold = hold }
   found
+}
+
+// Making the folders above q/../r starts with a look at q/.., and if there's no q, the runtime
+// denies that in a line of its own. Nor may the program look at q.
+fn refuse_unless_safe_to_make(path: Path) {
+  if FileInfo.open_parent(path, :read) is :failed(reason) {
+    if reason is not :missing or turns_back(path) { fail no_folder(path, reason) }
+  }
+}
+
+// Whether the path goes into a folder, and later out of one by `..`.
+fn turns_back(path: Path) -> Bool {
+  names = path.display().split('/').filter(name => name is not "" | ".")
+  first_in = names.find_where(name => name != "..") else return false
+  names[first_in..].has("..")
 }
 
 fn Hold.of(path: Path) -> Hold {

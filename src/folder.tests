@@ -6,24 +6,37 @@ with Fs, Disk, FileInfo, FileControl = FakeDisk.new()
 const file = "games/price-of-bridges.save"
 const log = Logbook { entries: [Entry { seed: 1, outcome: :short(5) }] }
 
+fn open(path: Path) -> (Folder, Saved) {
+  Folder.open(path, before_making: () => {})
+}
+
 fn save_log(path: Path) {
-  var (folder, _) = Folder.open(path)
+  var (folder, _) = open(path)
   folder.save(Saved { log })
 }
 
 fn complaint() -> Text {
-  _ = Folder.open("games") catch e { return "{e.message}" }
+  _ = open("games") catch e { return "{e.message}" }
   ""
 }
 
 test "a missing folder is made, and keeps what's saved in it" {
-  expect Folder.open("my/games").1.log == Logbook {} and Fs.is_folder("my/games")
+  expect open("my/games").1.log == Logbook {} and Fs.is_folder("my/games")
   save_log("my/games")
-  expect Folder.open("my/games").1.log == log and Fs.files.keys() == ["my/{file}"]
+  expect open("my/games").1.log == log and Fs.files.keys() == ["my/{file}"]
+}
+
+data Vetoed {}
+
+test "the caller can keep a folder from being made, and isn't asked about one that's there" {
+  save_log("games")
+  expect Folder.open("games", before_making: () => fail Vetoed {}).1.log == log
+  expect Folder.open("my/games", before_making: () => fail Vetoed {}) fails Vetoed {}
+  expect not Fs.is_folder("my")
 }
 
 test "one copy uses a folder at a time" {
-  first = Folder.open("games")
+  first = open("games")
   expect complaint() == "another copy is already running with the folder games"
   _ = take first
   expect complaint() == ""

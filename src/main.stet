@@ -40,26 +40,27 @@ fn run_on_screen(edit app: App) -> ui.Ending {
   ending
 }
 
-fn refuse(problem: folder.Unusable) -> u8 { io.report(1, "price-of-bridges: {problem.message}") }
+fn require_terminal() {
+  if not Terminal.is_terminal(:input) or not Terminal.is_terminal(:output) {
+    fail terminal.NoTerminal {}
+  }
+}
 
-fn has_terminal() -> Bool {
-  Terminal.is_terminal(:input) and Terminal.is_terminal(:output)
+fn play(options: Options) -> ui.Ending {
+  path = options.saves?.path() else folder.in_home()
+
+  // A start that's refused changes nothing, so no folder is made without a terminal to play on.
+  (opened, saved) = Folder.open(path, before_making: () => require_terminal())
+  var app = App.open(saved, options.seed, random_seed())
+  with Held = Shelf { folder: opened } { run_on_screen(edit app) }
 }
 
 pub fn main() -> u8 {
   options = cli.read<Options>("price-of-bridges") catch e { return cli.report(e) }
-  saves = options.saves?.path() else (folder.in_home() catch e { return refuse(e) })
-
-  // A start that's refused changes nothing, so no folder is made without a terminal to play on.
-  if (folder.is_missing(saves) catch e { return refuse(e) }) and not has_terminal() {
-    return io.report(1, "price-of-bridges: can't use the terminal: {terminal.NoTerminal {}}")
-  }
-
-  (opened, saved) = Folder.open(saves) catch e { return refuse(e) }
-  var app = App.open(saved, options.seed, random_seed())
-  ending = with Held = Shelf { folder: opened } {
-    run_on_screen(edit app) catch e {
-      return io.report(1, "price-of-bridges: can't use the terminal: {e}")
+  ending = play(options) catch e {
+    return match e {
+      folder.Unusable(problem) => io.report(1, "price-of-bridges: {problem.message}")
+      else => io.report(1, "price-of-bridges: can't use the terminal: {e}")
     }
   }
 
