@@ -2,8 +2,8 @@
 import io
 import extra/tui
 import server/scenarios {
-  HostProcess, main_host, power_loss, read_file_bytes, run_command, set_disk_fault, start_command,
-  wait, write_file,
+  HostProcess, main_host, read_file_bytes, run_command, set_disk_fault, start_command, wait,
+  write_file,
 }
 import ./main
 import ./typing { log_lines, unwrapped, winning_keys, with_arrows }
@@ -29,12 +29,25 @@ pub fn press(sitting: HostProcess, keys: Str) -> Text {
   screen(sitting)
 }
 
+// Starts marsh 1 in an empty folder, and opens its board.
+pub fn first_board() -> HostProcess {
+  sitting = sit_down("--seed 1")
+  _ = press(sitting, "\r")
+  sitting
+}
+
+// Presses these keys, and checks that the screen then has each of `texts`, as whole words.
+pub fn check_shows(sitting: HostProcess, keys: Str, texts: [Str]) {
+  shown = " {unwrapped(press(sitting, keys))} "
+  for text in texts { expect shown.contains(" {text} ") }
+}
+
 pub fn quit(sitting: HostProcess, keys: Str = "q") {
   _ = press(sitting, keys)
   expect sitting.wait_for_exit(1s) == 0
 }
 
-fn kill_and_restart(sitting: HostProcess, options: Str = "") -> HostProcess {
+pub fn kill_and_restart(sitting: HostProcess, options: Str = "") -> HostProcess {
   sitting.signal(:kill)
   sit_down(options)
 }
@@ -139,64 +152,6 @@ test "her best is beaten, tied, and kept after it has left the list" with scenar
     expect log_lines(press(sitting, "l")) == log
     expect log_lines(press(kill_and_restart(sitting), "l")) == log
   })
-}
-
-// Returns the top line of the board and the log, as the next sitting finds them.
-fn what_is_saved() -> List<Text> {
-  sitting = sit_down()
-  status = unwrapped(press(sitting, "\r").lines()[0])
-  [status] + log_lines(press(sitting, "l"))
-}
-
-// Has a kill, a power cut or a disk error strike during one of these steps.
-fn check_faults_in_step(at: Size) {
-  fresh = "Day 1 of 10 8:00 Low water at 9:00 Purse 40 Boat 1500"
-  bought = fresh.replace("40", "37")
-  (lost, given_up) = ("Marsh 1: 1463 short", "Marsh 1: gave up on day 1")
-  last_hour = "Day 10 of 10 17:00 No more low water Purse 40 Boat 1500"
-
-  // Each step's keys and what they show. It leads from one of the states to the next.
-  steps = [
-    ("b", "Purse 37"),
-    ("w", "1463 short"),
-    ("ab", "Purse 37"),
-    ("u", "Taken back"),
-    ("b", "Purse 37"),
-    ("ay", "Purse 40"),
-  ]
-  states: List<List<Text>> = [
-    [last_hour, "Played 0, won 0", "No games yet."],
-    [last_hour.replace("40", "37"), "Played 0, won 0", "No games yet."],
-    [fresh, "Played 1, won 0", lost],
-    [bought, "Played 1, won 0", lost],
-    [fresh, "Played 1, won 0", lost],
-    [bought, "Played 1, won 0", lost],
-    [fresh, "Played 2, won 0", given_up, lost],
-  ]
-
-  scenarios.run(main.main, autostart: false, () => {
-    sitting = sit_down("--seed 1")
-    _ = press(sitting, "\r" + "w".repeat(99))
-    for (earlier_keys, _) in steps[..at] { _ = press(sitting, earlier_keys) }
-    (keys, shows) = steps[at]
-    shown = simulate(() => press(sitting, keys))
-    is_shown_as_saved = shown.contains(shows) and not shown.contains("Not saved")
-
-    power_loss()
-    found = what_is_saved()
-    expect found == states[at + 1] or (found == states[at] and not is_shown_as_saved)
-  })
-}
-
-test "whenever a fault comes as a game ends or begins, none is lost or logged twice"
-    with scenarios {
-  set_time_limit(120s)
-  check_faults_in_step(each(0..3))
-}
-
-test "nor when it comes as she takes back, buys again or gives up" with scenarios {
-  set_time_limit(120s)
-  check_faults_in_step(each(3..6))
 }
 
 test "another seed asks before it takes the saved game's place" with scenarios {
@@ -367,19 +322,6 @@ test "--help and the help page tell of saving, giving up and the log" with scena
 }
 
 const no_trade = "There's no trade to take back."
-
-// Starts marsh 1 in an empty folder, and opens its board.
-fn first_board() -> HostProcess {
-  sitting = sit_down("--seed 1")
-  _ = press(sitting, "\r")
-  sitting
-}
-
-// Presses these keys, and checks that the screen then has each of `texts`, as whole words.
-pub fn check_shows(sitting: HostProcess, keys: Str, texts: [Str]) {
-  shown = " {unwrapped(press(sitting, keys))} "
-  for text in texts { expect shown.contains(" {text} ") }
-}
 
 test "u takes back all that a capital sold, and takes no time" with scenarios {
   scenarios.run(main.main, autostart: false, () => {
