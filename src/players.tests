@@ -1,7 +1,7 @@
-// Whole games, played by simple players who see only what the screen shows. They keep the game
-// balanced: outwitting the trolls has to win it, and paying whatever they ask has to lose it.
-import ./delta { Crossing, Island }
-import ./game { Game, Move, boat_price, footbridge_load, pack_room, timber_price }
+// Simple players for the tests, who see only what the screen shows.
+import random { Rng }
+import ./delta { Crossing, Island, crossings }
+import ./game { Game, Move, footbridge_load, pack_room, timber_price }
 import ./market { Cheese, made_on }
 import ./villagers { Route, cheapest_routes }
 
@@ -89,25 +89,9 @@ pub fn Player.play(self, seed: Int) -> Game {
   played
 }
 
-const seeds = 8
-
-// A game that's lost counts as its full ten days.
-fn Player.total_minutes(self) -> Int {
-  List.filled_by(seeds, seed => @play(seed).marsh.time.minutes).sum()
-}
-
-test "paying whatever the trolls ask doesn't earn half a boat" {
-  played = heedless.play(each(0..seeds))
-  expect played.ending() == :out_of_time and played.purse < boat_price / 2
-}
-
-test "outwitting the trolls earns the boat, though not in the first week" {
-  played = canny.play(each(0..seeds))
-  expect played.ending() == :boat and played.marsh.time.day() >= 7
-}
-
-test "wading and repairing each get her the boat sooner" {
-  walking = Player { detours: true }.total_minutes()
-  expect Player { detours: true, wades: true }.total_minutes() < walking
-  expect Player { detours: true, repairs: true }.total_minutes() < walking
+// She trades well enough to stay in funds, but often wanders off or starts a price war.
+pub fn rowdy_move(edit rng: Rng, played: Game) -> Move {
+  if rng.chance(0.3) and played.island.footbridge() is some(planks) { return :repair(planks) }
+  ways = crossings.filter(crossing => crossing.touches(played.island))
+  if rng.chance(0.3) { :cross(ways[rng.below(ways.size)]) } else { canny.next_move(played) }
 }

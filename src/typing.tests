@@ -2,6 +2,8 @@
 import extra/term_ui as ui
 import extra/tui { Frame }
 import ./app { App }
+import ./delta { Bridge, Direction }
+import ./game { Game, Move }
 import ./saved { Saved, Store }
 import ./view
 
@@ -66,6 +68,28 @@ pub fn type_into(
   run_view(edit state, keys, size, can_save).frame.text()
 }
 
+// Returns the text on the screen after these keys are typed into a new game.
+pub fn screen_after(keys: Str, size: (Int, Int) = (80, 24), seed: Int = 1) -> Text {
+  var state = App.new(seed)
+  type_into(edit state, keys, size)
+}
+
+pub fn key_for(played: Game, move: Move) -> Text {
+  match move {
+    :cross(:ford(_)) => "f"
+    :cross(:footbridge(_)) => "p"
+    :cross(road) => {
+      at = Direction.all.find_where(direction => played.island.road(direction) == road)
+      [up, left, right, down][at else panic("the road starts here")]
+    }
+    :buy => "b"
+    :sell(cheese) => ["c", "s", "m"][Int(cheese)]
+    :repair(_) => "r"
+    :wait => "w"
+    :odd_job => "o"
+  }
+}
+
 pub fn unwrapped(screen: Str) -> Text { screen.words().list().join(" ") }
 
 // Returns each line of a page, with no border and single spaces.
@@ -76,4 +100,29 @@ pub fn page_lines(screen: Str) -> List<Text> {
 // Returns what the log says, between its title and its keys.
 pub fn log_lines(screen: Str) -> List<Text> {
   page_lines(screen)[1..22].filter(line => not line.is_empty())
+}
+
+// Reads a troll's sign off the chart, where it's just under his name, as in "▲12".
+pub fn sign_on_chart(screen: Str, bridge: Bridge) -> Text {
+  lines = screen.lines()
+  row = lines.find_where(line => line.contains(bridge.troll)) else panic("he's on the chart")
+  column = lines[row].cut_text(bridge.troll).0.char_count()
+  var sign = ""
+  for mark in lines[row + 1].char_list()[max(column - 3, 0)..column + 5] {
+    if mark is '0'..='9' | '▲' | '▼' | '!' { sign.push_char(mark) }
+  }
+
+  sign
+}
+
+pub fn toll_on_chart(screen: Str, bridge: Bridge) -> Int {
+  digits = sign_on_chart(screen, bridge).trim_prefix("▲").trim_prefix("▼").trim_prefix("!")
+  digits.to_int() else panic("a toll is a number")
+}
+
+// Reads the toll beside this arrow in the list of ways out.
+pub fn toll_on_screen(screen: Str, arrow: Str) -> Int {
+  line = screen.lines().first_where(line => line.starts_with(arrow)) else return 0
+  (_, some(rest)) = line.cut_text("toll ") else return 0
+  rest[..rest.bytes.skip(0, ascii_set("0123456789"))].to_int() else panic("a toll is a number")
 }

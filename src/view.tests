@@ -1,24 +1,18 @@
 // A Session runs the view with no terminal.
 import bytes
-import random { Rng }
+import random
 import ./clock { Time }
 import ./delta { Bridge, Crossing, Footbridge, Ford, Island, crossings }
 import ./game { Game, Move }
 import ./logbook { Entry }
 import ./news
-import ./players { canny, heedless }
+import ./players { canny, heedless, rowdy_move }
 import ./saved { Saved }
 import ./typing {
-  down, left, log_lines, page_lines, right, run_view, type_into, unwrapped, up, winning_keys,
-  with_arrows,
+  down, key_for, left, log_lines, page_lines, right, run_view, screen_after, sign_on_chart,
+  toll_on_chart, toll_on_screen, type_into, unwrapped, up, winning_keys, with_arrows,
 }
 import ./villagers { cheapest_routes }
-
-// Returns the text on the screen after these keys are typed.
-fn screen_after(keys: Str, size: (Int, Int) = (80, 24), seed: Int = 1) -> Text {
-  var state = App.new(seed)
-  type_into(edit state, keys, size)
-}
 
 fn island_after(keys: Str) -> Island {
   var state = App.new(1)
@@ -344,7 +338,7 @@ test "selling a packful stops at the wheel that wins the boat" {
 
   var state = App { seed: 2, game: copy played }
   expect played.pack.size > 1
-  _ = type_into(edit state, "{selling_keys(played.pack[0]).1}")
+  _ = type_into(edit state, key_for(played, :sell(played.pack[0])).upper_ascii())
   expect state.game.ending() == :boat and state.game.pack.size == played.pack.size - 1
 }
 
@@ -472,22 +466,6 @@ test "both endings give her best on this marsh, and none from another" {
   ]
 }
 
-fn key_for(played: Game, move: Move) -> Text {
-  match move {
-    :cross(:ford(_)) => "f"
-    :cross(:footbridge(_)) => "p"
-    :cross(road) => {
-      at = Direction.all.find_where(direction => played.island.road(direction) == road)
-      [up, left, right, down][at else panic("the road starts here")]
-    }
-    :buy => "b"
-    :sell(cheese) => "{selling_keys(cheese).0}"
-    :repair(_) => "r"
-    :wait => "w"
-    :odd_job => "o"
-  }
-}
-
 test "a whole game can be won from the keyboard, and nothing is ever cut off" {
   seed = each(0, 1, 14)
   var state = App.new(seed)
@@ -497,13 +475,6 @@ test "a whole game can be won from the keyboard, and nothing is ever cut off" {
   }
 
   expect state.game.ending() == :boat
-}
-
-// She trades well enough to stay in funds, but often wanders off or starts a price war.
-fn rowdy_move(edit rng: Rng, played: Game) -> Move {
-  if rng.chance(0.3) and played.island.footbridge() is some(planks) { return :repair(planks) }
-  ways = crossings.filter(crossing => crossing.touches(played.island))
-  if rng.chance(0.3) { :cross(ways[rng.below(ways.size)]) } else { canny.next_move(played) }
 }
 
 test "however busy the hour, the board tells all that happened" (seed: Int) {
@@ -626,31 +597,6 @@ test "whatever the seed, the last page shows it and every key" (seed: Int) {
   screen = screen_after("w".repeat(100), seed: seed)
   expect ["{seed}", "n: ", "a: ", "t: ", "l: ", "q: quit"].all(text => screen.contains(text))
   expect not screen.contains("…")
-}
-
-// Reads a troll's sign off the chart, where it's just under his name, as in "▲12".
-fn sign_on_chart(screen: Str, bridge: Bridge) -> Text {
-  lines = screen.lines()
-  row = lines.find_where(line => line.contains(bridge.troll)) else panic("he's on the chart")
-  column = lines[row].cut_text(bridge.troll).0.char_count()
-  var sign = ""
-  for mark in lines[row + 1].char_list()[max(column - 3, 0)..column + 5] {
-    if mark is '0'..='9' | '▲' | '▼' | '!' { sign.push_char(mark) }
-  }
-
-  sign
-}
-
-fn toll_on_chart(screen: Str, bridge: Bridge) -> Int {
-  digits = sign_on_chart(screen, bridge).trim_prefix("▲").trim_prefix("▼").trim_prefix("!")
-  digits.to_int() else panic("a toll is a number")
-}
-
-// Reads the toll beside this arrow in the list of ways out.
-fn toll_on_screen(screen: Str, arrow: Str) -> Int {
-  line = screen.lines().first_where(line => line.starts_with(arrow)) else return 0
-  (_, some(rest)) = line.cut_text("toll ") else return 0
-  rest[..rest.bytes.skip(0, ascii_set("0123456789"))].to_int() else panic("a toll is a number")
 }
 
 test "whatever is typed, she pays the toll on the screen" (seed: Int, choices: [u8; 60]) {
