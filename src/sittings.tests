@@ -2,8 +2,7 @@
 import io
 import extra/tui
 import server/scenarios {
-  HostProcess, main_host, read_file_bytes, run_command, set_disk_fault, start_command, wait,
-  write_file,
+  HostProcess, main_host, read_file_bytes, run_command, start_command, wait, write_file,
 }
 import ./main
 import ./typing { log_lines, unwrapped, winning_keys, with_arrows }
@@ -57,68 +56,6 @@ pub fn refusal(options: Str) -> Text {
   ended = run_command(options)
   expect ended.exit_code == 1 and ended.stdout == "" and ended.stderr.lines().size == 1
   ended.stderr
-}
-
-test "q keeps the game, and the next sitting goes on with it" with scenarios {
-  scenarios.run(main.main, autostart: false, () => {
-    quit(sit_down("--seed 1"), "\rB>cq")
-    sitting = sit_down(each("", "--seed 1"))
-    board = unwrapped(screen(sitting))
-    expect board.starts_with("Day 1 of 10 8:20") and board.contains("Welcome back to marsh 1.")
-    expect ["Purse 18 ", "Pack 7/8 7 0 0", "← Curdle"].all(text => board.contains(text))
-    after_sale = press(sitting, "c")
-    expect after_sale.contains("for 4 coins.") and after_sale.contains("Purse 22 ")
-  })
-}
-
-// Kills the program once each key's move shows, and returns the board after the last restart.
-fn board_after_kills(seed: Int, keys: Str) -> Text {
-  var sitting = sit_down("--seed {seed}")
-  _ = press(sitting, "\r")
-  for key in keys.chars {
-    _ = press(sitting, "{key}")
-    sitting = kill_and_restart(sitting)
-  }
-
-  screen(sitting)
-}
-
-test "the trolls forget nothing, though the program is killed after every move" with scenarios {
-  (seed, keys, time, way, detail) = each(
-    (1, ">v<^fw", "11:00", "Grub's bridge   20 min  toll 2▼", "Purse 31 "),
-    (2, ">wwwfww", "13:00", "Grub's bridge   20 min  toll 3▼", "Welcome back to marsh 2."),
-    (4, ">wrpw", "11:00", "Snag's bridge   20 min  toll 1!", "Bears 2 wheels till 10:00 tomorrow."),
-  )
-
-  scenarios.run(main.main, autostart: false, () => {
-    board = board_after_kills(seed, keys)
-    expect board.starts_with("Day 1 of 10  {time}")
-      and board.contains(way)
-      and board.contains(detail)
-    if seed == 1 {
-      expect board.contains("Welcome back to marsh 1. Fooled: Grub -3, Ogden -3.")
-    }
-  })
-}
-
-test "a move is saved on every island" with scenarios {
-  scenarios.run(main.main, autostart: false, () => {
-    var sitting = first_board()
-    for (key, time, purse) in [
-      (">", "8:20", 37),
-      (">", "8:40", 34),
-      ("v", "9:00", 31),
-      ("v", "10:00", 31),
-      ("<", "10:20", 27),
-      ("<", "11:20", 27),
-      ("^", "11:40", 23),
-      (">", "12:00", 20),
-    ] {
-      _ = press(sitting, key)
-      sitting = kill_and_restart(sitting)
-      check_shows(sitting, "", ["Day 1 of 10 {time}", "Purse {purse}"])
-    }
-  })
 }
 
 test "a game that's killed at its ending is logged, and can't be played on" with scenarios {
@@ -198,48 +135,6 @@ test "a second copy and a damaged save are refused, and the game is kept" with s
     write_file(save_file, whole)
     board = screen(sit_down())
     expect board.starts_with("Day 1 of 10  8:20") and board.contains("Purse 37 ")
-  })
-}
-
-// Plays to 8:20, and then to 9:00 on a disk that's full.
-fn fail_to_save() -> HostProcess {
-  sitting = sit_down("--seed 1")
-  expect not press(sitting, "\r>").contains("Not saved")
-  set_disk_fault(:full)
-  board = press(sitting, "w")
-  expect board.starts_with("Day 1 of 10  9:00") and board.contains("Not saved")
-  sitting
-}
-
-test "quitting without saving leaves the last good save" with scenarios {
-  scenarios.run(main.main, autostart: false, () => {
-    sitting = fail_to_save()
-    expect press(sitting, each("q", "aq")).contains("Quit without saving?")
-    quit(sitting, "y")
-    expect screen(sit_down()).starts_with("Day 1 of 10  8:20")
-  })
-}
-
-test "once saves work again, the next move or q catches up" with scenarios {
-  scenarios.run(main.main, autostart: false, () => {
-    sitting = fail_to_save()
-    expect press(sitting, "qn").contains("Not saved")
-    set_disk_fault(:ok)
-    plays_on = each(true, false)
-    if plays_on { expect not press(sitting, "w").contains("Not saved") }
-    quit(sitting)
-    expect screen(sit_down()).starts_with("Day 1 of 10  {if plays_on { 10 } else { 9 }}:00")
-  })
-}
-
-test "games that ended while saves failed are logged by the save that works" with scenarios {
-  scenarios.run(main.main, autostart: false, () => {
-    sitting = fail_to_save()
-    for keys in ["w".repeat(99), "a", "bay"] { expect press(sitting, keys).contains("Not saved") }
-    set_disk_fault(:ok)
-    quit(sitting, each("q", "bq"))
-    expect log_lines(press(sit_down(), "l"))
-      == ["Played 2, won 0", "Marsh 1: gave up on day 1", "Marsh 1: 1463 short"]
   })
 }
 

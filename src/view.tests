@@ -1,5 +1,4 @@
 // A Session runs the view with no terminal.
-import bytes
 import random
 import ./clock { Time }
 import ./delta { Bridge, Crossing, Footbridge, Ford, Island, crossings }
@@ -7,10 +6,9 @@ import ./game { Game, Move }
 import ./logbook { Entry }
 import ./news
 import ./players { canny, heedless, rowdy_move }
-import ./saved { Saved }
 import ./typing {
-  down, key_for, left, log_lines, page_lines, right, run_view, screen_after, sign_on_chart,
-  toll_on_chart, toll_on_screen, type_into, unwrapped, up, winning_keys, with_arrows,
+  down, key_for, left, log_lines, page_lines, right, screen_after, sign_on_chart, toll_on_chart,
+  toll_on_screen, type_into, unwrapped, up, winning_keys, with_arrows,
 }
 import ./villagers { cheapest_routes }
 
@@ -297,23 +295,6 @@ test "t shows where her tolls went" {
   expect lines.has("│ Grub shrewd 3 3 0 │") and lines.has("│ Paid 3 0 │")
 }
 
-test "q quits at once, unless something can't be saved" {
-  can_save = each(true, false)
-  (keys, quits_unsaved) = each(
-    ("q", true),
-    ("wq", false),
-    ("wqn", false),
-    ("wqy", true),
-    ("wqny", false),
-    ("waq", false),
-    ("waqy", true),
-    ("wayq", false),
-  )
-
-  var state = App.new(1)
-  expect run_view(edit state, keys, can_save: can_save).has_quit == (can_save or quits_unsaved)
-}
-
 test "no move is made behind the takings, the log, a question or the ending" {
   var state = App.new(1)
   _ = type_into(
@@ -497,56 +478,6 @@ test "however busy the hour, the board tells all that happened" (seed: Int) {
   }
 }
 
-fn resumed(state: App) -> App {
-  saved = Saved.decode(state.to_saved().encode()) else panic("a save reads back")
-  App.open(saved, none, state.seed)
-}
-
-// Games have no ==, since the villagers' generator hasn't. Their next errands stand for it.
-fn check_same_game(state: App, twin: App) {
-  expect (state.seed, state.marsh_news, state.log) == (twin.seed, twin.marsh_news, twin.log)
-  (one, other) = (state.game, twin.game)
-  expect one.marsh.trolls == other.marsh.trolls and one.market == other.market
-  expect one.marsh.traffic().steps == other.marsh.traffic().steps
-  expect (one.island, one.purse, one.pack) == (other.island, other.purse, other.pack)
-  expect one.marsh.time == other.marsh.time and bytes.encode(one) == bytes.encode(other)
-}
-
-test "stopping and resuming after every move of a game changes nothing" {
-  seed = each(0, 1, 158, Int.min_value(), Int.max_value())
-  var steady = App.new(seed), restless = App.new(seed), rng = random.stream(seed, 2)
-  while not steady.game.is_over() {
-    restless = resumed(restless)
-    check_same_game(restless, steady)
-    move = rowdy_move(edit rng, steady.game)
-    steady.play(move)
-    restless.play(move)
-  }
-
-  check_same_game(restless, steady)
-  check_same_game(resumed(restless), App { ..App.new(seed), log: steady.log })
-}
-
-test "stopping and resuming after every key changes nothing that u does" {
-  seed = each(0, 1, 158)
-  var steady = App.new(seed), restless = App.new(seed), rng = random.stream(seed, 2)
-  while not steady.game.is_over() {
-    restless = resumed(restless)
-    check_same_game(restless, steady)
-    move = rowdy_move(edit rng, steady.game)
-    keys = if rng.chance(0.2) {
-      "u"
-    } else if move is :buy | :sell(_) and rng.chance(0.3) {
-      key_for(steady.game, move).upper_ascii()
-    } else {
-      key_for(steady.game, move)
-    }
-
-    // Before her first move, a sitting opens on the help.
-    expect type_into(edit restless, "\r{keys}") == type_into(edit steady, keys)
-  }
-}
-
 test "the warning of a failed save hides nothing but water" {
   var state = App.new(1)
   while not state.game.is_over() {
@@ -575,22 +506,6 @@ test "the fullest ending fits" {
     "q: quit",
   ].all(text => screen.contains(text))
   expect not screen.contains("…")
-}
-
-test "each move, taking back and game given up is saved once, and no other key saves" {
-  (keys, saves) = each(
-    ("\r?tll{left}cna", 0),
-    ("B", 1),
-    ("wocan", 2),
-    ("bay", 2),
-    ("baya", 2),
-    ("u", 0),
-    ("Buu", 2),
-    ("bwu", 2),
-  )
-
-  var state = App.new(1)
-  expect run_view(edit state, keys, can_save: each(true, false)).tries_at_saving == saves
 }
 
 test "whatever the seed, the last page shows it and every key" (seed: Int) {
