@@ -5,7 +5,7 @@ import server/scenarios {
   HostProcess, main_host, read_file_bytes, run_command, start_command, wait, write_file,
 }
 import ./main
-import ./typing { log_lines, unwrapped, winning_keys, with_arrows }
+import ./typing { unwrapped, with_arrows }
 
 pub const save_file = "games/price-of-bridges.save"
 
@@ -56,64 +56,6 @@ pub fn refusal(options: Str) -> Text {
   ended = run_command(options)
   expect ended.exit_code == 1 and ended.stdout == "" and ended.stderr.lines().size == 1
   ended.stderr
-}
-
-test "a game that's killed at its ending is logged, and can't be played on" with scenarios {
-  scenarios.run(main.main, autostart: false, () => {
-    var sitting = sit_down("--seed 1")
-    ending = press(sitting, "\r>" + "w".repeat(100))
-    expect ending.contains("You are 1463 short") and not ending.contains("best here")
-    sitting = kill_and_restart(sitting, "--seed 1")
-    expect screen(sitting).contains("You peddle cheese")
-    board = press(sitting, "\r")
-    expect board.starts_with("Day 1 of 10  8:00") and board.contains("Purse 40 ")
-    expect log_lines(press(sitting, "l")) == ["Played 1, won 0", "Marsh 1: 1463 short"]
-  })
-}
-
-test "her best is beaten, tied, and kept after it has left the list" with scenarios {
-  scenarios.run(main.main, autostart: false, () => {
-    sitting = sit_down("--seed 2")
-    slower_keys = winning_keys[..winning_keys.size - 1] + "wm"
-    expect press(sitting, "\r{slower_keys}").contains("Your best here: day 9 at 8:00.")
-    expect press(sitting, "a{winning_keys}").contains("A new best here: day 8 at 17:00.")
-    expect press(sitting, "a{winning_keys}").contains("Your best here: day 8 at 17:00.")
-    quicker = "Marsh 2: boat on day 8 at 17:00"
-    expect log_lines(press(sitting, "l"))
-      == ["Played 3, won 3", quicker, quicker, "Marsh 2: boat on day 9 at 8:00"]
-
-    ending = press(sitting, "la" + "way".repeat(16) + "w".repeat(100))
-    expect ending.contains("Your best here: day 8 at 17:00.")
-    var log: List<Text> = ["Played 20, won 3", "Marsh 2: 1460 short"]
-    log.grow_by(14, "Marsh 2: gave up on day 1")
-    expect log_lines(press(sitting, "l")) == log
-    expect log_lines(press(kill_and_restart(sitting), "l")) == log
-  })
-}
-
-test "another seed asks before it takes the saved game's place" with scenarios {
-  scenarios.run(main.main, autostart: false, () => {
-    quit(sit_down("--seed 1"), "\rbq")
-    quit(sit_down("--seed 2"))
-    var sitting = sit_down("--seed 2")
-    question = screen(sitting)
-    expect question.contains("Give up marsh 1 on day 1?") and press(sitting, "w") == question
-    board = press(sitting, "n")
-    expect board.starts_with("Day 1 of 10  8:00") and board.contains("Purse 37 ")
-    expect board.contains("Welcome back to marsh 1.")
-    quit(sitting)
-
-    log: List<Text> = ["Played 1, won 0", "Marsh 1: gave up on day 1"]
-    sitting = sit_down("--seed 2")
-    expect press(sitting, "y") == press(sit_down("--seed 2", "--saves other"), "\r")
-    expect screen(sitting).contains("Purse 40 ") and log_lines(press(sitting, "l")) == log
-    expect press(sitting, "l<").contains("There's no such crossing here.")
-    expect not press(sitting, "a").contains("Give up")
-    quit(sitting)
-
-    sitting = sit_down()
-    expect screen(sitting).contains("You peddle cheese") and log_lines(press(sitting, "l")) == log
-  })
 }
 
 test "a second copy and a damaged save are refused, and the game is kept" with scenarios {

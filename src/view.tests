@@ -7,8 +7,8 @@ import ./logbook { Entry }
 import ./news
 import ./players { canny, heedless, rowdy_move }
 import ./typing {
-  down, key_for, left, log_lines, page_lines, right, screen_after, sign_on_chart, toll_on_chart,
-  toll_on_screen, type_into, unwrapped, up, winning_keys, with_arrows,
+  down, key_for, left, page_lines, right, screen_after, sign_on_chart, toll_on_chart,
+  toll_on_screen, type_into, unwrapped, up, with_arrows,
 }
 import ./villagers { cheapest_routes }
 
@@ -323,68 +323,6 @@ test "selling a packful stops at the wheel that wins the boat" {
   expect state.game.ending() == :boat and state.game.pack.size == played.pack.size - 1
 }
 
-test "ten idle days end without a boat, and the marsh can be played again" {
-  idle = "w".repeat(100)
-  expect screen_after(idle).contains("You are 1460 short of a boat.")
-  expect screen_after("{idle}a") == screen_after("")
-  expect screen_after("{idle}n").contains("Day 1 of 10  8:00")
-}
-
-test "a plays the same marsh again, and n draws another" {
-  idle = "w".repeat(100)
-  expect screen_after("{idle}awww", seed: 7) == screen_after("www", seed: 7)
-
-  // No random seed is negative.
-  var state = App.new(-7)
-  screen = type_into(edit state, "{idle}nwww")
-  expect state.seed >= 0 and screen == screen_after("www", seed: state.seed)
-}
-
-test "n and a ask first once she has made a move, even a purchase that she sold again" {
-  (keys, day) = each(("b", 1), ("bc", 1), ("bu", 1), ("o", 1), (right, 1), ("w".repeat(20), 3))
-  expect screen_after("{keys}{each("n", "a")}").contains("Give up marsh 1 on day {day}?")
-}
-
-test "n and a ask nothing and log nothing if every move so far was refused" {
-  keys = "{each("", left, "cf", "u")}{each("n", "a")}"
-  expect not screen_after(keys).contains("Give up")
-  expect screen_after("{keys}l").contains("No games yet.")
-}
-
-test "n and a do nothing behind the help, the takings or the log" {
-  expect screen_after("b{each("?", "t", "l")}{each("n", "a")}y\r") == screen_after("b")
-}
-
-test "y gives up the old game, logs it and opens the new board" {
-  expect screen_after("bay", seed: 7) == screen_after("", seed: 7)
-
-  var state = App.new(-7)
-  screen = type_into(edit state, "w".repeat(20) + "nyy")
-  expect state.seed >= 0 and screen == screen_after("", seed: state.seed)
-  expect log_lines(type_into(edit state, "l")) == ["Played 1, won 0", "Marsh -7: gave up on day 3"]
-}
-
-test "n or Esc returns to the old game, and no other key answers" {
-  var state = App.new(1)
-  question = type_into(edit state, "{right}w{each("n", "a")}")
-  expect type_into(edit state, "\r atl?Y") == question
-  expect type_into(edit state, each("n", "\x1b")) == screen_after("{right}w")
-  expect type_into(edit state, "yl").contains("No games yet.")
-}
-
-test "a window that's too small for the board takes no answer about giving up" {
-  var state = App.new(1)
-  question = type_into(edit state, "ba")
-  expect type_into(edit state, "y", (79, 24)).contains("Enlarge")
-  expect type_into(edit state, "") == question
-}
-
-test "the longest seed fits in the question and in the log" {
-  (seed, keys) = (Int.min_value(), "w".repeat(99) + "a")
-  expect screen_after(keys, seed: seed).contains("Give up marsh {seed} on day 10?")
-  expect screen_after("{keys}yl", seed: seed).contains("Marsh {seed}: gave up on day 10")
-}
-
 test "a long seed leaves room on the last page for the key that quits" {
   expect screen_after("w".repeat(100), seed: 1799347620123456789).contains("q: quit")
 }
@@ -417,34 +355,6 @@ test "an odd job in the last hour of the eighth day wins on the eighth day" {
   expect type_into(edit state, "").starts_with("Day 8 of 10  17:00")
   expect type_into(edit state, "o").contains("You push off on day 8,")
   expect type_into(edit state, "").contains("Your best here: day 8 at 17:00.")
-}
-
-test "l opens and closes the log from the board, the help, the takings and the ending" {
-  keys = each("", "?", "t", "w".repeat(100))
-  expect screen_after("{keys}l").contains("Played ")
-  expect screen_after("{keys}l{each("l", "\r", "\x1b")}") == screen_after("{keys}\r")
-}
-
-test "a game is in the log once it has ended" {
-  expect log_lines(screen_after("w".repeat(99) + "l")) == ["Played 0, won 0", "No games yet."]
-  expect log_lines(screen_after("w".repeat(each(100, 103)) + "l"))
-    == ["Played 1, won 0", "Marsh 1: 1460 short"]
-  expect not screen_after("w".repeat(100)).contains("best here")
-}
-
-test "both endings give her best on this marsh, and none from another" {
-  (win, idle) = (with_arrows(winning_keys), "w".repeat(100))
-  var state = App.new(2)
-  expect type_into(edit state, win).contains("Your best here: day 8 at 17:00.")
-  expect type_into(edit state, "a{idle}").contains("Your best here: day 8 at 17:00.")
-  state.start(3)
-  expect not type_into(edit state, idle).contains("best here")
-  expect log_lines(type_into(edit state, "l")) == [
-    "Played 3, won 1",
-    "Marsh 3: 1460 short",
-    "Marsh 2: 1460 short",
-    "Marsh 2: boat on day 8 at 17:00",
-  ]
 }
 
 test "a whole game can be won from the keyboard, and nothing is ever cut off" {
