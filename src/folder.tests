@@ -1,9 +1,9 @@
 import system { FakeDisk }
 import ./logbook { Entry, Logbook }
+import ./sittings { save_file }
 
 with Fs, Disk, FileInfo, FileControl = FakeDisk.new()
 
-const file = "games/price-of-bridges.save"
 const log = Logbook { entries: [Entry { seed: 1, outcome: :short(5) }] }
 
 fn open(path: Path) -> (Folder, Saved) {
@@ -23,7 +23,7 @@ fn complaint() -> Text {
 test "a missing folder is made, and keeps what's saved in it" {
   expect open("my/games").1.log == Logbook {} and Fs.is_folder("my/games")
   save_log("my/games")
-  expect open("my/games").1.log == log and Fs.files.keys() == ["my/{file}"]
+  expect open("my/games").1.log == log and Fs.files.keys() == ["my/{save_file}"]
 }
 
 data Vetoed {}
@@ -50,13 +50,14 @@ test "a file in the folder's place is left alone" {
 
 test "a save that can't be read isn't taken for a missing or a damaged one" {
   save_log("games")
-  Fs.denied = [file]
-  expect complaint() == "can't read \"{file}\": access is denied"
+  Fs.denied = [save_file]
+  expect complaint() == "can't read \"{save_file}\": access is denied"
 }
 
 test "an empty file, another program's file or a folder is a damaged save" {
-  (path, contents) = each((Text(file), ""), (Text(file), "chess"), ("{file}/notes", "chess"))
+  (path, contents) =
+    each((Text(save_file), ""), (Text(save_file), "chess"), ("{save_file}/notes", "chess"))
   Fs.write_file(path, contents)
-  expect complaint() == "what's saved is damaged. To start afresh, remove {file}"
+  expect complaint() == "what's saved is damaged. To start afresh, remove {save_file}"
   expect Fs.files[path] == contents.bytes
 }

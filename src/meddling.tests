@@ -1,15 +1,16 @@
-// These tests remove, replace and link the save, before and during a sitting of the real main.
+// These tests remove, replace and link the save and its folder, before and during a sitting of the
+// real main. The last ones then quit.
 import file_details
 import io
 import sim
 import server/scenarios { HostProcess, read_file_bytes, set_disk_fault, write_file }
 import ./main
-import ./sittings { check_shows, press, quit, refusal, save_file, screen, sit_down }
+import ./sittings {
+  check_shows, kill_and_restart, press, quit, refusal, save_file, screen, sit_down,
+}
 import ./typing { log_lines }
 
 const sample_file = "games/mine/price-of-bridges.save"
-
-fn save_path() -> Path { "games/price-of-bridges.save" }
 
 // Leaves a save of a game under way and a log in games/mine, and returns its bytes.
 fn make_sample() -> List<u8> {
@@ -37,10 +38,10 @@ test "a save that's a link is refused, wherever it leads" with scenarios {
       "mine",
     )
 
-    file_details.make_symlink(target, save_path())
+    file_details.make_symlink(target, save_file)
     line = refusal("--saves games")
     expect ["link", save_file, "--saves"].all(text => line.contains(text))
-    expect file_details.link_target(save_path()) == target.display().bytes
+    expect file_details.link_target(save_file) == target.display().bytes
     expect io.list_names("games") == ["mine", "price-of-bridges.save"]
     expect read_file_bytes(sample_file) == sample and read_file_bytes("outside") == sample
   })
@@ -62,12 +63,12 @@ type Shortcut = to_folder | to_save | to_another_link | second_name
 fn Shortcut.make(self) -> Str {
   match self {
     :to_folder => file_details.make_symlink("games/mine", "linked")
-    :to_save => file_details.make_symlink("mine/price-of-bridges.save", save_path())
+    :to_save => file_details.make_symlink("mine/price-of-bridges.save", save_file)
     :to_another_link => {
       file_details.make_symlink("mine/price-of-bridges.save", "games/step")
-      file_details.make_symlink("step", save_path())
+      file_details.make_symlink("step", save_file)
     }
-    :second_name => file_details.make_hard_link("games/mine/price-of-bridges.save", save_path())
+    :second_name => file_details.make_hard_link(sample_file, save_file)
   }
 
   if self == :to_folder { "linked" } else { "games" }
@@ -92,7 +93,7 @@ test "a save that arrives while the help shows isn't written over" with scenario
   scenarios.run(main.main, autostart: false, () => {
     sample = make_sample()
     sitting = sit_down("--seed 2")
-    io.rename("games/mine/price-of-bridges.save", save_path())
+    io.rename(sample_file, save_file)
     check_shows(sitting, "\rb", ["Purse 37", "Not saved"])
     check_shows(sitting, "q", ["Quit without saving?"])
     quit(sitting, "y")
@@ -113,7 +114,7 @@ test "nor is the save that a new link leads to" with scenarios {
 
 // Changes the bytes of the save, which stays the same file, as cp does.
 fn overwrite(contents: [u8]) {
-  file = io.open_to_write(save_path())
+  file = io.open_to_write(save_file)
   file.resize(0)
   file.add(contents)
 }
@@ -131,7 +132,7 @@ test "what's copied over the save stays until she removes it, and then saves cat
       expect read_file_bytes(save_file) == stranger
     }
 
-    io.remove(save_path())
+    io.remove(save_file)
     expect not press(sitting, "w").contains("Not saved")
     quit(sitting)
 
@@ -171,7 +172,7 @@ fn play_with_backups() -> (HostProcess, Backups) {
 }
 
 fn Leaving.leave(self, backups: Backups) {
-  io.remove(save_path())
+  io.remove(save_file)
   match self {
     :nothing => {}
     :latest_save => write_file(save_file, backups.latest)
@@ -188,11 +189,11 @@ fn Leaving.leave(self, backups: Backups) {
     }
     :link_to_latest => {
       write_file("games/backup", backups.latest)
-      file_details.make_symlink("backup", save_path())
+      file_details.make_symlink("backup", save_file)
     }
-    :broken_link => file_details.make_symlink("nothing", save_path())
-    :subfolder => io.make_folders(save_path())
-    :named_pipe => file_details.make_pipe(save_path(), 0o666)
+    :broken_link => file_details.make_symlink("nothing", save_file)
+    :subfolder => io.make_folders(save_file)
+    :named_pipe => file_details.make_pipe(save_file, 0o666)
   }
 }
 
@@ -232,7 +233,7 @@ test "a save that arrives during a move is safe, but for the last instant of rep
   scenarios.run(main.main, autostart: false, () => {
     (sitting, backups) = play_with_backups()
     is_replacing = each(false, true)
-    if not is_replacing { io.remove(save_path()) }
+    if not is_replacing { io.remove(save_file) }
     operation = each(1..=30)
     (_, came_late) = sim.pause_at_file_operation(
       operation,
@@ -260,17 +261,48 @@ test "a save that seemed to fail is still the program's own to replace" with sce
   })
 }
 
+// Plays to 8:20, and then has the folder moved from under the program.
+fn lose_the_folder() -> HostProcess {
+  sitting = sit_down("--seed 1")
+  _ = press(sitting, "\r>")
+  io.rename("games", "attic")
+  expect press(sitting, "w").contains("Not saved")
+  sitting
+}
+
+test "a copy that has lost its folder never replaces another copy's game" with scenarios {
+  scenarios.run(main.main, autostart: false, () => {
+    first = lose_the_folder()
+    second = sit_down("--seed 2")
+    expect press(first, "w").contains("Not saved")
+    quit(second, "\rbq")
+    expect press(first, "w").contains("Not saved")
+    expect screen(sit_down()).contains("Welcome back to marsh 2.")
+  })
+}
+
+test "a folder that's put back or made anew is saved in, and keeps other copies out"
+    with scenarios {
+  scenarios.run(main.main, autostart: false, () => {
+    sitting = lose_the_folder()
+    if each(true, false) { io.rename("attic", "games") } else { io.make_folders("games") }
+    for _ in 0..2 { expect not press(sitting, "w").contains("Not saved") }
+    expect refusal("--saves games").contains("already running")
+    expect screen(kill_and_restart(sitting)).starts_with("Day 1 of 10  11:00")
+  })
+}
+
 test "q writes the game and the log again if the save has gone" with scenarios {
   scenarios.run(main.main, autostart: false, () => {
     var sitting = sit_down("--seed 1")
     _ = press(sitting, "\rbayB>")
-    io.remove(save_path())
+    io.remove(save_file)
     quit(sitting)
     check_resumes_sample()
 
     sitting = sit_down()
     _ = press(sitting, "ay")
-    io.remove(save_path())
+    io.remove(save_file)
     quit(sitting)
     sitting = sit_down()
     expect screen(sitting).contains("You peddle cheese")
@@ -333,7 +365,7 @@ test "q needs no room on the disk unless the save has gone" with scenarios {
   scenarios.run(main.main, autostart: false, () => {
     (sitting, _) = play_with_backups()
     has_gone = each(false, true)
-    if has_gone { io.remove(save_path()) }
+    if has_gone { io.remove(save_file) }
     set_disk_fault(:full, optional: true)
     if has_gone {
       check_shows(sitting, "q", ["Quit without saving?"])
@@ -352,7 +384,7 @@ test "Ctrl-C neither asks nor tries a failed save again" with scenarios {
     _ = press(sitting, "\r>")
     overwrite("hello")
     check_shows(sitting, "w", ["Not saved"])
-    io.remove(save_path())
+    io.remove(save_file)
     _ = press(sitting, "\x03")
     expect sitting.wait_for_exit(1s) == 130 and io.list_names("games").is_empty()
     expect not sitting.terminal_output().contains("without saving")
