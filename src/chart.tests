@@ -1,3 +1,8 @@
+// What the chart draws, by itself and on the board.
+import ./app { App }
+import ./players { heedless }
+import ./typing { sign_on_chart, toll_on_chart, type_into }
+
 fn drawn(played: Game) -> Text {
   var frame = Frame.new((columns, rows))
   draw(edit frame, played)
@@ -33,4 +38,33 @@ test "a sign shows the troll's toll, whatever else he has in mind" (keeper: Trol
   var frame = Frame.new((columns, rows))
   draw_sign(edit frame, ink, each(Bridge.all), keeper)
   expect frame.text().lines().any(line => line.trim() == "{trend(keeper)}{keeper.toll}")
+}
+
+test "a sign shows which way its toll went at the last bell" {
+  var state = App.new(1), screen = type_into(edit state, "")
+  for _ in 0..20 {
+    next_screen = type_into(edit state, "w")
+    for bridge in Bridge.all {
+      (was, now) = (toll_on_chart(screen, bridge), toll_on_chart(next_screen, bridge))
+      mark = if now > was { "▲" } else if now < was { "▼" } else { "" }
+      expect sign_on_chart(next_screen, bridge) == "{mark}{now}"
+    }
+
+    screen = next_screen
+  }
+}
+
+test "the warning of a failed save hides nothing but water" {
+  var state = App.new(1)
+  while not state.game.is_over() {
+    plain = type_into(edit state, "").lines()
+    state.saving = :failed
+    warned = type_into(edit state, "").lines()
+    expect warned[5].contains("Not saved")
+      and warned[..5] == plain[..5]
+      and warned[6..] == plain[6..]
+    expect warned[5].replace("Not saved", " ".repeat(9)).replace("~", " ")
+      == plain[5].replace("~", " ")
+    state.play(heedless.next_move(state.game))
+  }
 }
