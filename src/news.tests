@@ -1,0 +1,45 @@
+// What she's told of each move, each refusal and each hour.
+import random
+import ./app { App }
+import ./players { rowdy_move }
+import ./typing { right, screen_after, type_into, unwrapped, with_arrows }
+
+test "each move is told with what it cost or earned" {
+  expect screen_after("B").contains("You buy 8 wheels of curd for 24 coins.")
+  expect screen_after(right).contains("You pay Grub 3 coins.")
+  expect screen_after("bbb{right}C").contains("You sell 3 wheels of curd for 12 coins.")
+}
+
+test "the bell brings news of the trolls, which stays up while she trades" {
+  expect screen_after("b{right}wc").contains("Greedier: Grub +2.")
+  expect screen_after("wfw").contains("Fooled: Grub -2.")
+  expect screen_after("{right}rw").contains("Price war: Snag -2.")
+  expect screen_after("{right}r" + "w".repeat(9)).contains("Dawn.")
+  expect unwrapped(screen_after("{right}r" + "w".repeat(10)))
+    .contains("Your planks by Snag wash out.")
+}
+
+test "a busy hour's news is told to its end" {
+  keys = with_arrows("bbbbbbbbvrcf>^<^vvccccc^cc>v^>^bbv<<vmm^^bbb>r")
+  expect unwrapped(screen_after(keys, seed: 158)).contains("Price war: Murk -1, Tusk -1.")
+}
+
+test "however busy the hour, the board tells all that happened" (seed: Int) {
+  var first_morning = Game.new(seed)
+  first_morning.play(:cross(:causeway(:west)))
+  first_morning.play(:repair(:west))
+
+  var state = App.new(seed), rng = random.stream(seed, 2)
+  while state.game.marsh.time.day() < 4 {
+    state.play(rowdy_move(edit rng, state.game))
+
+    // The busiest hours are rare, so tell each as if it also brought the dawn, washed out some
+    // planks and started every price war.
+    state.marsh_news = of_marsh(first_morning, state.game)
+    expect unwrapped(type_into(edit state, "")).contains("{state.message} {state.marsh_news}")
+
+    var regretful = copy state
+    screen = unwrapped(type_into(edit regretful, "u"))
+    expect screen.contains("{regretful.message} {state.marsh_news}")
+  }
+}
