@@ -2,7 +2,7 @@
 import server/scenarios { HostProcess, wait }
 import ./app { App }
 import ./main
-import ./sittings { check_shows, press, sit_down }
+import ./sittings { check_shows, first_board, press, sit_down }
 import ./typing { type_into }
 
 fn send_slowly(sitting: HostProcess, pieces: Str) {
@@ -14,8 +14,8 @@ fn send_slowly(sitting: HostProcess, pieces: Str) {
 
 test "a slow → sells nothing, and the next C does" with scenarios {
   scenarios.run(main.main, autostart: false, () => {
-    sitting = sit_down("--seed 1")
-    _ = press(sitting, "\rB>")
+    sitting = first_board()
+    _ = press(sitting, "B>")
     send_slowly(sitting, each("\x1b [C", "\x1b[ C", "\x1b [ C").replace("[", each("[", "O")))
     check_shows(sitting, "", ["← Curdle", "8:20", "Purse 13", "Pack 8/8 8 0 0"])
     check_shows(sitting, "C", ["Purse 31"])
@@ -24,8 +24,7 @@ test "a slow → sells nothing, and the next C does" with scenarios {
 
 test "a slow ↓ buys nothing" with scenarios {
   scenarios.run(main.main, autostart: false, () => {
-    sitting = sit_down("--seed 1")
-    _ = press(sitting, "\r")
+    sitting = first_board()
     send_slowly(sitting, "\x1b [B")
     check_shows(sitting, "", ["Purse 40", "Pack 0/8 0 0 0"])
   })
@@ -64,7 +63,9 @@ test "of any three pieces, just the last letter of an arrow does nothing" {
   check_pieces(each(openings), [each(some_keys), each(some_keys), each(some_keys)])
 }
 
-test "and so it is in any longer run of keys" (choices: [u8; 60]) {
+test "in any long run of pieces, just the last letter of an arrow does nothing" (
+  choices: [u8; 60],
+) {
   keys = some_keys + ["A", "D", "b", "u", "l", "a", "\r", "\x1bOD", "\x1b[D"]
   check_pieces("bb", choices.map(choice => keys[choice % keys.size]))
 }

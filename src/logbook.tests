@@ -2,7 +2,7 @@
 import server/scenarios
 import ./app { App }
 import ./main
-import ./sittings { kill_and_restart, press, screen, sit_down }
+import ./sittings { first_board, kill_and_restart, press, screen, sit_down }
 import ./typing { log_lines, screen_after, type_into, winning_keys, with_arrows }
 
 fn win(seed: Int, minutes: Size) -> Entry { Entry { seed, outcome: :boat(Time { minutes }) } }
@@ -53,8 +53,8 @@ test "both endings give her best on this marsh, and none from another" {
 
 test "a game that's killed at its ending is logged, and can't be played on" with scenarios {
   scenarios.run(main.main, autostart: false, () => {
-    var sitting = sit_down("--seed 1")
-    ending = press(sitting, "\r>" + "w".repeat(100))
+    var sitting = first_board()
+    ending = press(sitting, ">" + "w".repeat(100))
     expect ending.contains("You are 1463 short") and not ending.contains("best here")
     sitting = kill_and_restart(sitting, "--seed 1")
     expect screen(sitting).contains("You peddle cheese")

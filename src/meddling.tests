@@ -6,7 +6,7 @@ import sim
 import server/scenarios { HostProcess, read_file_bytes, set_disk_fault, write_file }
 import ./main
 import ./sittings {
-  check_shows, kill_and_restart, press, quit, refusal, save_file, screen, sit_down,
+  check_shows, first_board, kill_and_restart, press, quit, refusal, save_file, screen, sit_down,
 }
 import ./typing { log_lines }
 
@@ -102,7 +102,7 @@ test "a save that arrives while the help shows isn't written over" with scenario
   })
 }
 
-test "nor is the save that a new link leads to" with scenarios {
+test "a save that's linked into the folder while the help shows isn't written over" with scenarios {
   scenarios.run(main.main, autostart: false, () => {
     sample = make_sample()
     sitting = sit_down("--seed 2")
@@ -124,8 +124,8 @@ test "what's copied over the save stays until she removes it, and then saves cat
   scenarios.run(main.main, autostart: false, () => {
     sample = make_sample()
     stranger: List<u8> = each(sample, copy "hello".bytes, [])
-    sitting = sit_down("--seed 2")
-    _ = press(sitting, "\rb")
+    sitting = first_board(seed: 2)
+    _ = press(sitting, "b")
     overwrite(stranger)
     for keys in ["u", "w", "ay"] {
       check_shows(sitting, keys, ["Not saved"])
@@ -164,8 +164,8 @@ fn current_save() -> List<u8> { read_file_bytes(save_file) else panic("it saved"
 // Makes two moves in marsh 2, which take her to 9:00.
 fn play_with_backups() -> (HostProcess, Backups) {
   sample = make_sample()
-  sitting = sit_down("--seed 2")
-  _ = press(sitting, "\rb")
+  sitting = first_board(seed: 2)
+  _ = press(sitting, "b")
   earlier = current_save()
   _ = press(sitting, "w")
   (sitting, Backups { sample, earlier, latest: current_save() })
@@ -263,8 +263,8 @@ test "a save that seemed to fail is still the program's own to replace" with sce
 
 // Plays to 8:20, and then has the folder moved from under the program.
 fn lose_the_folder() -> HostProcess {
-  sitting = sit_down("--seed 1")
-  _ = press(sitting, "\r>")
+  sitting = first_board()
+  _ = press(sitting, ">")
   io.rename("games", "attic")
   expect press(sitting, "w").contains("Not saved")
   sitting
@@ -294,8 +294,8 @@ test "a folder that's put back or made anew is saved in, and keeps other copies 
 
 test "q writes the game and the log again if the save has gone" with scenarios {
   scenarios.run(main.main, autostart: false, () => {
-    var sitting = sit_down("--seed 1")
-    _ = press(sitting, "\rbayB>")
+    var sitting = first_board()
+    _ = press(sitting, "bayB>")
     io.remove(save_file)
     quit(sitting)
     check_resumes_sample()
@@ -313,8 +313,8 @@ test "q writes the game and the log again if the save has gone" with scenarios {
 test "q asks if the folder has gone, or holds another save" with scenarios {
   scenarios.run(main.main, autostart: false, () => {
     sample = make_sample()
-    sitting = sit_down("--seed 2")
-    _ = press(sitting, "\rb")
+    sitting = first_board(seed: 2)
+    _ = press(sitting, "b")
     has_gone = each(true, false)
     if has_gone { io.remove_tree("games") } else { overwrite(sample) }
     check_shows(sitting, "q", ["Quit without saving?"])
@@ -380,8 +380,8 @@ test "q needs no room on the disk unless the save has gone" with scenarios {
 
 test "Ctrl-C neither asks nor tries a failed save again" with scenarios {
   scenarios.run(main.main, autostart: false, () => {
-    sitting = sit_down("--seed 1")
-    _ = press(sitting, "\r>")
+    sitting = first_board()
+    _ = press(sitting, ">")
     overwrite("hello")
     check_shows(sitting, "w", ["Not saved"])
     io.remove(save_file)
@@ -393,8 +393,8 @@ test "Ctrl-C neither asks nor tries a failed save again" with scenarios {
 
 test "q asks about a failed save even in a window that's too small" with scenarios {
   scenarios.run(main.main, autostart: false, () => {
-    sitting = sit_down("--seed 1")
-    _ = press(sitting, "\r>")
+    sitting = first_board()
+    _ = press(sitting, ">")
     overwrite("hello")
     sitting.resize(79, 24)
     check_shows(sitting, "q", ["Quit without saving?"])

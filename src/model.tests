@@ -348,13 +348,13 @@ test "a peddler who wanders for ten days plays the plain game" (seed: Int) {
   }
 }
 
-test "so does one who trades in earnest" {
+test "a peddler who trades in earnest plays the plain game" {
   (player, seed) = (each(canny, heedless), each(0..3))
   var real = Game.new(seed), plain = PlainGame.new(seed)
   while not real.is_over() { play_both(edit real, edit plain, player.next_move(real)) }
 }
 
-test "and so does one who dithers at every market, and takes trades back" (seed: Int) {
+test "a peddler who dithers, and takes trades back, plays the plain game" (seed: Int) {
   var real = Game.new(seed), plain = PlainGame.new(seed), rng = random.stream(seed, 2)
   while not real.is_over() {
     match rng.below(8) {

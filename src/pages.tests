@@ -86,7 +86,7 @@ test "whatever the seed, the last page shows it and every key" (seed: Int) {
   expect not screen.contains("…")
 }
 
-test "the fullest ending fits" {
+test "an ending with a best, a long seed and a failed save fits the window" {
   seed = Int.min_value()
   var state = App.new(seed)
   state.log.entries.push(Entry { seed, outcome: :boat(Time { minutes: 5980 }) })

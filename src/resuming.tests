@@ -23,8 +23,7 @@ test "q keeps the game, and the next sitting goes on with it" with scenarios {
 
 // Kills the program once each key's move shows, and returns the board after the last restart.
 fn board_after_kills(seed: Int, keys: Str) -> Text {
-  var sitting = sit_down("--seed {seed}")
-  _ = press(sitting, "\r")
+  var sitting = first_board(seed: seed)
   for key in keys.chars {
     _ = press(sitting, "{key}")
     sitting = kill_and_restart(sitting)

@@ -2,7 +2,7 @@
 import server/scenarios { HostProcess, set_disk_fault }
 import ./app { App }
 import ./main
-import ./sittings { press, quit, screen, sit_down }
+import ./sittings { first_board, press, quit, screen, sit_down }
 import ./typing { left, log_lines, run_view }
 
 test "each move, taking back and game given up is saved once, and no other key saves" {
@@ -40,8 +40,8 @@ test "q quits at once, unless something can't be saved" {
 
 // Plays to 8:20, and then to 9:00 on a disk that's full.
 fn fail_to_save() -> HostProcess {
-  sitting = sit_down("--seed 1")
-  expect not press(sitting, "\r>").contains("Not saved")
+  sitting = first_board()
+  expect not press(sitting, ">").contains("Not saved")
   set_disk_fault(:full)
   board = press(sitting, "w")
   expect board.starts_with("Day 1 of 10  9:00") and board.contains("Not saved")

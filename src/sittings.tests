@@ -25,9 +25,9 @@ pub fn press(sitting: HostProcess, keys: Str) -> Text {
   screen(sitting)
 }
 
-// Starts marsh 1 in an empty folder, and opens its board.
-pub fn first_board() -> HostProcess {
-  sitting = sit_down("--seed 1")
+// Starts a marsh in a folder with no save, and opens its board.
+pub fn first_board(seed: Int = 1) -> HostProcess {
+  sitting = sit_down("--seed {seed}")
   _ = press(sitting, "\r")
   sitting
 }

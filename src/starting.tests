@@ -2,7 +2,7 @@
 import io
 import server/scenarios { main_host, read_file_bytes, run_command, write_file }
 import ./main
-import ./sittings { press, quit, refusal, save_file, screen, sit_down }
+import ./sittings { first_board, press, quit, refusal, save_file, screen, sit_down }
 
 test "with no --saves, one file in her home is all that's written" with scenarios {
   scenarios.run(
@@ -34,8 +34,8 @@ test "with no home folder, it suggests --saves and makes nothing" with scenarios
 
 test "a second copy and a damaged save are refused, and the game is kept" with scenarios {
   scenarios.run(main.main, autostart: false, () => {
-    first = sit_down("--seed 1")
-    _ = press(first, "\r>")
+    first = first_board()
+    _ = press(first, ">")
     expect refusal("--saves games").contains("already running with the folder games")
     expect screen(sit_down(saves: "--saves other")).contains("You peddle cheese")
     quit(first)

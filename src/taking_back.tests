@@ -145,8 +145,8 @@ test "taking back stands though its save fails, and tries again after one" with 
 
 test "u does nothing at the ending, though a sale won the boat" with scenarios {
   scenarios.run(main.main, autostart: false, () => {
-    sitting = sit_down("--seed 2")
-    ending = press(sitting, "\r{winning_keys}")
+    sitting = first_board(seed: 2)
+    ending = press(sitting, winning_keys)
     expect ending.contains("A boat of your own") and press(sitting, "u") == ending
     expect log_lines(press(kill_and_restart(sitting), "l"))
       == ["Played 1, won 1", "Marsh 2: boat on day 8 at 17:00"]

@@ -12,7 +12,7 @@ fn toll_after_going_round(minutes: Size, toll: Toll = 12) -> Toll {
   keeper.toll
 }
 
-test "he raises his toll by his greed when she pays it" {
+test "a troll raises his toll by his greed when she pays it" {
   (temper, expected) = each((Temper.mild, 4), (Temper.shrewd, 5), (Temper.greedy, 6))
   var keeper = Troll.new(temper)
   keeper.see_peddler(:curdle, Time {})
@@ -22,7 +22,7 @@ test "he raises his toll by his greed when she pays it" {
   expect keeper.toll == expected and keeper.reason == :she_paid
 }
 
-test "a long detour convinces him more than a short one, if he remembers her setting out" {
+test "a long detour fools a troll more than a short one, if he remembers her setting out" {
   expect toll_after_going_round(40) == 8
   expect toll_after_going_round(60) == 6 and toll_after_going_round(180) == 6
   expect toll_after_going_round(200) == 12
@@ -43,7 +43,7 @@ test "of two detours in an hour the deeper cut counts, and paying after them wip
   expect keeper.revised(dear_rivals).toll == 14
 }
 
-test "beside a free bridge, a dodge counts unless he would post less without it" {
+test "beside a free bridge, a dodge counts unless the troll would post less without it" {
   (toll, expected, is_at_war) =
     each((12, 8, false), (4, 2, false), (3, 1, true), (2, 1, false), (1, 1, false))
   var keeper = asking(toll)
@@ -53,7 +53,7 @@ test "beside a free bridge, a dodge counts unless he would post less without it"
   expect keeper.toll == expected and keeper.is_at_war() == is_at_war
 }
 
-test "standing on his bank teaches him nothing" {
+test "standing on a troll's bank teaches him nothing" {
   var keeper = asking(12)
   keeper.see_peddler(:curdle, Time {})
   keeper.see_peddler(:curdle, Time { minutes: 60 })
@@ -70,13 +70,13 @@ test "paying before the bell gives the bluff away" {
   expect keeper.toll == 14
 }
 
-test "while she stays away, he gives up a coin every four hours" {
+test "while she stays away, a troll gives up a coin every four hours" {
   var keeper = asking(12)
   for _ in 0..8 { keeper.revise(dear_rivals) }
   expect keeper.toll == 10
 }
 
-test "growing takings raise his toll, unless a rival is much cheaper" {
+test "growing takings raise a troll's toll, unless a rival is much cheaper" {
   (lowest_toll, expected) = each((2, 4), (1, 3))
   var keeper = Troll.new(:mild)
   _ = keeper.collect(:villager)
@@ -84,7 +84,7 @@ test "growing takings raise his toll, unless a rival is much cheaper" {
   expect keeper.toll == expected
 }
 
-test "trade is slow when he takes nothing, or less than exactly half of the hour before" {
+test "a troll's trade is slow when he takes nothing, or less than exactly half of the hour before" {
   (takings_last_hour, takings_this_hour, is_slow) =
     each((9, 4, true), (5, 2, true), (25, 12, true), (0, 0, true), (8, 4, false), (15, 8, false))
 
@@ -103,7 +103,7 @@ test "a toll stays on the sign's two digits" {
   expect dearest.toll == 99 and cheapest.toll == 1
 }
 
-test "a free bridge beside him makes him cut his toll every hour, whatever his hunch" {
+test "a troll beside a free bridge cuts his toll every hour, whatever his floor" {
   var keeper = asking(12)
   for _ in 0..3 {
     keeper.revise(Signs { lowest_toll: 20, is_beside_free_bridge: true })
@@ -112,7 +112,7 @@ test "a free bridge beside him makes him cut his toll every hour, whatever his h
   expect keeper.toll == 6 and keeper.hunch == 6 and keeper.is_at_war()
 }
 
-test "he joins a price war if his trade is slow and the cut is deep" {
+test "a troll joins a price war if his trade is slow and the cut is deep" {
   (cut_price, has_trade, joins) = each((9, false, true), (10, false, false), (9, true, false))
   var keeper = asking(12)
   if has_trade { _ = keeper.collect(:villager) }
@@ -123,7 +123,7 @@ test "he joins a price war if his trade is slow and the cut is deep" {
 // An hour in which she doesn't pay him. She may go round him, and take that many minutes.
 data UnpaidHour { detour: u8?, has_villager: Bool, signs: Signs }
 
-test "whatever she does but pay, his floor wears down every fourth hour" (
+test "whatever she does but pay, a troll's floor wears down every fourth hour" (
   toll: Toll,
   hours: [UnpaidHour; 12],
 ) {
