@@ -1,7 +1,7 @@
 // What the chart draws, by itself and on the board.
 import ./app { App }
 import ./players { heedless }
-import ./typing { sign_on_chart, toll_on_chart, type_into }
+import ./typing { screen_after, sign_on_chart, style_after, toll_on_chart, type_into, with_arrows }
 
 fn drawn(played: Game) -> Text {
   var frame = Frame.new((columns, rows))
@@ -52,6 +52,17 @@ test "a sign shows which way its toll went at the last bell" {
 
     screen = next_screen
   }
+}
+
+test "a sign's color tells a modest toll from a steep one, and from a price war" {
+  (keys, bridge, sign, color) = each(
+    ("^>w", Bridge.grub, "▲6", 215),
+    ("^>w", Bridge.snag, "▲4", 187),
+    ("^>wrw", Bridge.snag, "!3", 87),
+  )
+
+  expect sign_on_chart(screen_after(with_arrows(keys), seed: 2), bridge) == sign
+  expect style_after(with_arrows(keys), sign, seed: 2).background == :numbered(u8(color))
 }
 
 test "the warning of a failed save hides nothing but water" {

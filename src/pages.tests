@@ -46,6 +46,13 @@ test "after a whole game, the takings and the accounts show where every coin wen
   }
 }
 
+test "a peddler who only does odd jobs is told that no troll had a coin from her" {
+  ending = screen_after("o".repeat(100))
+  expect ending.contains("You are 1260 short")
+  expect ending.contains("No troll ever had a coin from you.")
+  expect page_lines(ending).has("Sales and odd jobs 200") and page_lines(ending).has("Tolls 0")
+}
+
 test "a winner sees her boat and her accounts" {
   var state = App { seed: 1, game: canny.play(1) }
   screen = type_into(edit state, "")

@@ -10,6 +10,11 @@ test "the screen lists the ways off the island" {
   expect screen_after("").contains("↓ Eelpie    causeway")
 }
 
+test "the ford's line says whether she can wade it" {
+  expect screen_after("").contains("ford            40 min  free     Too deep.")
+  expect screen_after("w").contains("ford            40 min  free     Shallow enough to wade.")
+}
+
 test "the prices show where she stands and what her next wheel fetches" {
   expect screen_after("").contains("Highmoot      5   12   12")
   expect screen_after("B{right}cc").contains("Highmoot      3   12   12")

@@ -1,6 +1,6 @@
 // Helpers for the tests that type keys into the view, with no terminal, and read the screen.
 import extra/term_ui as ui
-import extra/tui { Frame }
+import extra/tui { Frame, Style }
 import ./app { App }
 import ./delta { Bridge, Direction }
 import ./game { Game, Move }
@@ -72,6 +72,13 @@ pub fn type_into(
 pub fn screen_after(keys: Str, size: (Int, Int) = (80, 24), seed: Int = 1) -> Text {
   var state = App.new(seed)
   type_into(edit state, keys, size)
+}
+
+// Returns the style of the first stretch of the screen that has all of this text in one style.
+pub fn style_after(keys: Str, text: Str, seed: Int = 1) -> Style {
+  var state = App.new(seed)
+  runs = run_view(edit state, keys).frame.runs().flatten()
+  (runs.first_where(run => run.text.contains(text)) else panic("{text} isn't shown")).style
 }
 
 pub fn key_for(played: Game, move: Move) -> Text {
