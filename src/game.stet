@@ -5,7 +5,6 @@ import ./delta { Bridge, Crossing, Footbridge, Island }
 import ./market { Cheese, Market, made_on }
 import ./marsh {
   Marsh, all_revised_once, none_revised, has_seen_her_go, has_seen_nothing, is_bank, is_paid_for,
-  same_tolls,
 }
 
 pub const starting_purse = 40
@@ -105,19 +104,46 @@ pub fn Game.is_under_way(self) -> Bool {
 
 pub fn Game.wheels_of(self, cheese: Cheese) -> Size { @pack.count(wheel => wheel == cheese) }
 
+// The claims are grouped as README.md's list of what's proved is.
 pub fn Game.play(edit self, move: Move) {
-  claim if fails { identical(self, old self) }
-  claim if (old self).ending() is not none { fails }
+  // --- The trolls ---
 
-  // A game is under way from its first move until it ends.
-  claim if succeeds { @is_under_way() == (@ending() is none) }
+  // No troll learns anything from her trading.
+  claim if move is :buy | :sell(_) { identical(@marsh, old @marsh) }
 
-  // While the game lasts, she's refused just when the move isn't open to her or she can't pay.
-  claim if (old self).ending() is none {
-    succeeds == (is_open(old self, move) and outlay(old self, move) <= old @purse)
+  // If she's on his bridge when the bell rings, he adds his greed, whichever way she's going.
+  claim if move is :cross(:bridge(bridge)) and @marsh.time.hour() != (old @marsh).time.hour() {
+    keeper = (old @marsh).troll(bridge)
+    @marsh.troll(bridge).toll == min(keeper.toll + keeper.temper.greed, 99)
   }
 
-  // Her purse changes by the move's price or pay, and each coin goes under the right heading.
+  // A troll sees her just where and when she stands on one of his banks.
+  claim if succeeds and move is :cross(_) {
+    has_seen_her_go(old @marsh, @marsh, old @island, @island)
+  } else {
+    has_seen_nothing(old @marsh, @marsh)
+  }
+
+  // Each troll revises his toll once if the hour changes, and before he sees where she has gone.
+  // Otherwise none does, so a posted toll holds until the hour changes.
+  claim if @marsh.time.hour() == (old @marsh).time.hour() {
+    none_revised((old @marsh).trolls, @marsh.trolls)
+  } else {
+    all_revised_once(old @marsh, @marsh)
+  }
+
+  // A troll's floor rises only at the end of an hour in which she paid him.
+  claim every bridge: Bridge {
+    was = (old @marsh).troll(bridge)
+    @marsh.troll(bridge).hunch <= was.hunch
+      or was.lesson == :she_paid
+      or move == :cross(:bridge(bridge))
+  }
+
+  // --- Her money ---
+
+  // Her purse changes by the move's price or pay, and each coin goes under the right heading. So
+  // a crossing costs what was posted as she set out.
   claim if succeeds {
     spent = outlay(old self, move)
     @purse == old @purse + income(old self, move) - spent
@@ -126,8 +152,21 @@ pub fn Game.play(edit self, move: Move) {
       and @spent_on_timber == old @spent_on_timber + (if move is :repair(_) { spent } else { 0 })
   }
 
-  // She wins at the time that she begins the winning move, however long it takes.
-  claim if succeeds and @ending() == :boat { @last_earned_at == (old @marsh).time }
+  // The troll whom she paid gets all of it, and no other troll gets any.
+  claim every bridge: Bridge {
+    paid = if move == :cross(:bridge(bridge)) { old @purse - @purse } else { 0 }
+    @marsh.troll(bridge).from_peddler == (old @marsh).troll(bridge).from_peddler + paid
+  }
+
+  // The villagers pay as the hour ends, each to the troll whose bridge he crossed.
+  claim if @marsh.time.hour() == (old @marsh).time.hour() {
+    is_paid_for([], (old @marsh).trolls, @marsh.trolls)
+  }
+
+  claim if @marsh.time.hour() != (old @marsh).time.hour()
+      and (old @marsh).traffic() returns traffic {
+    is_paid_for(traffic.steps, (old @marsh).trolls, @marsh.trolls)
+  }
 
   // She gets each wheel that she pays for, and gives up each that she's paid for.
   claim every cheese: Cheese {
@@ -148,6 +187,29 @@ pub fn Game.play(edit self, move: Move) {
       }
     }
   }
+
+  // --- Taking back ---
+
+  // A trade is added to those that she can take back, and any other move makes them all final.
+  claim if succeeds {
+    if move is :buy | :sell(_) {
+      is_one_trade_on(old self, self) and is_trading_in(self, move)
+    } else {
+      @trades.is_empty()
+    }
+  }
+
+  // --- Moves, and winning ---
+
+  // While the game lasts, she's refused just when the move isn't open to her or she can't pay. So
+  // no troll turns away a peddler who has his toll, and none gives credit.
+  claim if (old self).ending() is none {
+    succeeds == (is_open(old self, move) and outlay(old self, move) <= old @purse)
+  }
+
+  // Every move is refused once the game is over, and one that's refused changes nothing.
+  claim if fails { identical(self, old self) }
+  claim if (old self).ending() is not none { fails }
 
   // A crossing takes her to its far bank, and each move takes the time that it should.
   claim if succeeds {
@@ -172,78 +234,11 @@ pub fn Game.play(edit self, move: Move) {
     @marsh.hours_left(planks) == left and @marsh.is_standing(planks) == (left > 0)
   }
 
-  // A troll sees her just where and when she stands on one of his banks.
-  claim if succeeds and move is :cross(_) {
-    has_seen_her_go(old @marsh, @marsh, old @island, @island)
-  } else {
-    has_seen_nothing(old @marsh, @marsh)
-  }
+  // She wins at the time that she begins the winning move, however long it takes.
+  claim if succeeds and @ending() == :boat { @last_earned_at == (old @marsh).time }
 
-  // Each troll revises his toll once if the hour changes, and before he sees where she has gone.
-  claim if @marsh.time.hour() == (old @marsh).time.hour() {
-    none_revised((old @marsh).trolls, @marsh.trolls)
-  } else {
-    all_revised_once(old @marsh, @marsh)
-  }
-
-  // If she's on his bridge when the bell rings, he adds his greed, whichever way she's going.
-  claim if move is :cross(:bridge(bridge)) and @marsh.time.hour() != (old @marsh).time.hour() {
-    keeper = (old @marsh).troll(bridge)
-    @marsh.troll(bridge).toll == min(keeper.toll + keeper.temper.greed, 99)
-  }
-
-  // A troll's floor rises only at the end of an hour in which she paid him.
-  claim every bridge: Bridge {
-    was = (old @marsh).troll(bridge)
-    @marsh.troll(bridge).hunch <= was.hunch
-      or was.lesson == :she_paid
-      or move == :cross(:bridge(bridge))
-  }
-
-  // A trade is added to those that she can take back, and any other move makes them all final.
-  claim if succeeds {
-    if move is :buy | :sell(_) {
-      is_one_trade_on(old self, self) and is_trading_in(self, move)
-    } else {
-      @trades.is_empty()
-    }
-  }
-
-  // No troll learns anything from her trading.
-  claim if move is :buy | :sell(_) { identical(@marsh, old @marsh) }
-
-  // A posted toll holds until the hour changes.
-  claim if @marsh.time.hour() == (old @marsh).time.hour() {
-    same_tolls((old @marsh).trolls, @marsh.trolls)
-  }
-
-  // No troll turns away a peddler who has his toll, and none gives credit.
-  claim if move is :cross(:bridge(bridge)) and (old self).ending() is none {
-    is_here = old @island == bridge.banks.0 or old @island == bridge.banks.1
-    succeeds == (is_here and old @purse >= (old @marsh).troll(bridge).toll)
-  }
-
-  // A crossing costs what was posted as she set out.
-  claim if succeeds and move is :cross(crossing) {
-    @purse
-      == old @purse - if crossing is :bridge(bridge) { (old @marsh).troll(bridge).toll } else { 0 }
-  }
-
-  // The troll whom she paid gets all of it, and no other troll gets any.
-  claim every bridge: Bridge {
-    paid = if move == :cross(:bridge(bridge)) { old @purse - @purse } else { 0 }
-    @marsh.troll(bridge).from_peddler == (old @marsh).troll(bridge).from_peddler + paid
-  }
-
-  // The villagers pay as the hour ends, each to the troll whose bridge he crossed.
-  claim if @marsh.time.hour() == (old @marsh).time.hour() {
-    is_paid_for([], (old @marsh).trolls, @marsh.trolls)
-  }
-
-  claim if @marsh.time.hour() != (old @marsh).time.hour()
-      and (old @marsh).traffic() returns traffic {
-    is_paid_for(traffic.steps, (old @marsh).trolls, @marsh.trolls)
-  }
+  // A game is under way from its first move until it ends.
+  claim if succeeds { @is_under_way() == (@ending() is none) }
 
   if @is_over() { fail Refusal.game_over }
   match move {

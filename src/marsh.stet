@@ -232,7 +232,7 @@ fn Marsh.signs_near(self, bridge: Bridge) -> Signs {
 
 // The terms that the claims use.
 
-pub spec fn same_tolls(before: [Troll; bridge_count], after: [Troll; bridge_count]) -> Bool {
+spec fn same_tolls(before: [Troll; bridge_count], after: [Troll; bridge_count]) -> Bool {
   every at in 0..bridge_count { after[at].toll == before[at].toll }
 }
 
