@@ -31,7 +31,7 @@ pub data App {
   // What the last key did, or why it did nothing.
   message: Text = "",
   is_refusal: Bool = false,
-  // What the trolls did at the last bell. It stays up while she trades.
+  // What the trolls did at the last bell, until her next move that takes time.
   marsh_news: Text = "",
 }
 
@@ -140,7 +140,12 @@ pub fn App.play(edit self, move: Move, repeats: Bool = false) {
 
   @message = news.of_move(move, before, @game)
   @is_refusal = false
-  if @game.marsh.time != before.marsh.time { @marsh_news = news.of_marsh(before, @game) }
+
+  // The news stays up while she trades. Any move that takes time replaces it, and so clears it if
+  // the hour hasn't changed.
+  has_taken_time = @game.marsh.time != before.marsh.time
+  if has_taken_time { @marsh_news = news.of_marsh(before, @game) }
+
   if @game.is_over() { @log.record(@seed, @game) }
   @saving = :due
 }

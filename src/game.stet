@@ -260,14 +260,17 @@ pub fn Game.play_repeatedly(edit self, move: Move) {
   claim if succeeds and move is :buy | :sell(_) { is_one_trade_on(old self, self) }
 
   @play(move)
-  trades = @trades.size
+  count_with_this_trade = @trades.size
   loop {
     invariant if move is :buy | :sell(_) {
       is_one_trade_on(old self, self) and is_trading_in(self, move)
     }
 
     @play(move) catch _ { break }
-    @trades.truncate(trades)
+
+    // Each wheel adds a record. Only the first is kept, since it has how things stood before them
+    // all.
+    @trades.truncate(count_with_this_trade)
   }
 }
 
@@ -375,6 +378,8 @@ fn Game.repair(edit self, footbridge: Footbridge) {
   @marsh.open(footbridge)
 }
 
+// She's paid in advance. `earn` notes the time, and a win counts for when she began the move, so a
+// job in the last hour of a day wins on that day.
 fn Game.do_odd_job(edit self) {
   @earn(odd_job_wage)
   @pass(60)

@@ -43,7 +43,7 @@ fn manner(crossing: Crossing, toll: Str) -> Text {
   }
 }
 
-// What has changed in the marsh that she'd care about.
+// What has changed in the marsh that she'd care about. It's empty unless the hour has changed.
 pub fn of_marsh(before: Game, after: Game) -> Text {
   if after.marsh.time.hour() == before.marsh.time.hour() or after.is_over() { return "" }
   var items = List<Text>()

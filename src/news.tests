@@ -2,7 +2,7 @@
 import random
 import ./app { App }
 import ./players { rowdy_move }
-import ./typing { right, screen_after, style_after, type_into, unwrapped, up, with_arrows }
+import ./typing { left, right, screen_after, style_after, type_into, unwrapped, up, with_arrows }
 
 test "each move is told with what it cost or earned" {
   expect screen_after("B").contains("You buy 8 wheels of curd for 24 coins.")
@@ -48,6 +48,11 @@ test "the bell brings news of the trolls, which stays up while she trades" {
   expect screen_after("{right}r" + "w".repeat(9)).contains("Dawn.")
   expect unwrapped(screen_after("{right}r" + "w".repeat(10)))
     .contains("Your planks by Snag wash out.")
+}
+
+test "the hour's news goes at her next move that takes time, even within the hour" {
+  expect screen_after("{right}w").contains("Greedier")
+  expect not screen_after("{right}w{left}").contains("Greedier")
 }
 
 test "a busy hour's news is told to its end" {

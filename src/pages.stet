@@ -157,7 +157,7 @@ pub fn ending(played: Game, how: Ending, seed: Int, log: Logbook, is_unsaved: Bo
     ui.label("")
     accounts(played)
     ui.label("")
-    ui.label(best_customer(played))
+    ui.label(best_paid_troll(played))
     if is_unsaved {
       ui.label("Not saved", style: Style { color: :red, bold: true })
     }
@@ -179,7 +179,7 @@ fn accounts(played: Game) {
 
 fn account_row(title: Str, amount: Int) -> Text { title.pad_end(20) + "{amount}".pad_start(7) }
 
-fn best_customer(played: Game) -> Text {
+fn best_paid_troll(played: Game) -> Text {
   if played.spent_on_tolls == 0 { return "No troll ever had a coin from you." }
   richest = Bridge.all.max_by(bridge => played.marsh.troll(bridge).from_peddler)
     else panic("there are trolls")
