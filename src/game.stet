@@ -135,7 +135,7 @@ pub fn Game.play(edit self, move: Move) {
   // A troll's floor rises only at the end of an hour in which she paid him.
   claim every bridge: Bridge {
     was = (old @marsh).troll(bridge)
-    @marsh.troll(bridge).hunch <= was.hunch
+    @marsh.troll(bridge).floor <= was.floor
       or was.lesson == :she_paid
       or move == :cross(:bridge(bridge))
   }

@@ -317,7 +317,7 @@ fn check_agreement(real: Game, plain: PlainGame) {
   for bridge in Bridge.all {
     (keeper, model) = (real.marsh.troll(bridge), plain.trolls[Int(bridge)])
     expect (bridge, keeper.reason, keeper.toll) == (bridge, model.reason, model.toll)
-    expect keeper.hunch == model.floor
+    expect keeper.floor == model.floor
     expect keeper.from_peddler == model.taken_from(is_hers: true)
     expect keeper.from_villagers == model.taken_from(is_hers: false)
   }

@@ -107,7 +107,7 @@ fn tolls_and_floor(seed: Int, bridge: Bridge, keys: Str) -> (Int, Int, Int) {
   var state = App.new(seed)
   _ = type_into(edit state, keys)
   keeper = state.game.marsh.troll(bridge)
-  (keeper.last_toll, keeper.toll, keeper.hunch)
+  (keeper.last_toll, keeper.toll, keeper.floor)
 }
 
 test "walking over her new planks doesn't put off the price war" {

@@ -12,7 +12,7 @@ pub const opening_toll = 3
 const memory_minutes = 180
 const long_detour_minutes = 60
 
-// Until she pays him again, his hunch drops by a coin this often.
+// Until she pays him again, his floor drops by a coin this often.
 const patience_hours = 4
 
 // He ignores a rival's cut price until it's this far below his own toll, so a war fades as it
@@ -60,7 +60,7 @@ pub type Troll {
   pub readonly from_peddler: Size = 0,
   pub readonly from_villagers: Size = 0,
   // What he thinks that the peddler will pay. Slow trade alone won't take his toll below it.
-  pub readonly hunch: Toll = 1,
+  pub readonly floor: Toll = 1,
   pub readonly last_sighting: Sighting? = none,
   // What she has done about his bridge in this hour: paid, or else her longest way round. She can't
   // pay and then get round him before the bell, since the two take at least an hour.
@@ -71,11 +71,12 @@ pub type Troll {
   takings_last_hour: Size = 0,
 }
   claim @lesson is none | some(:she_paid | :she_slipped_by | :she_went_far_round)
-  claim @hunch <= @toll
+  claim @floor <= @toll
   // Only paying him raises his floor.
-  claim every method { @hunch <= old @hunch or old @lesson == :she_paid }
+  claim every method { @floor <= old @floor or old @lesson == :she_paid }
 
-pub Troll is Bytes
+// Saves have the floor under its first name.
+pub Troll is Bytes { floor as "hunch" }
 
 pub fn Troll.new(temper: Temper) -> Troll { Troll { temper } }
 
@@ -90,7 +91,7 @@ pub fn Troll.collect(edit self, payer: Payer) -> Toll {
   claim @from_peddler == old @from_peddler + if payer is :peddler { result } else { 0 }
   claim @from_villagers == old @from_villagers + if payer is :villager { result } else { 0 }
   claim @takings_this_hour == old @takings_this_hour + result
-  claim @takings_last_hour == old @takings_last_hour and @hunch == old @hunch
+  claim @takings_last_hour == old @takings_last_hour and @floor == old @floor
 
   @takings_this_hour += @toll
   match payer {
@@ -139,7 +140,7 @@ pub fn Troll.revise(edit self, signs: Signs) {
       @reason is :brisk_trade | :steady and @toll >= old @toll
     } else if signs.lowest_cut_price is some(rival) and old @toll - rival >= 3 {
       @reason is :undercut and @toll == old @toll - 1
-    } else if old @toll > @hunch {
+    } else if old @toll > @floor {
       @reason is :slow_trade and @toll == old @toll - 1
     } else {
       @reason is :holding_out and @toll == old @toll
@@ -149,29 +150,29 @@ pub fn Troll.revise(edit self, signs: Signs) {
   // Paying him sets his floor, which wears down by a coin in every fourth hour after that. If she
   // leaves him alone, only a price war takes his toll below it.
   claim if old @lesson == :she_paid {
-    @hunch == @toll and @hours_unpaid == 0
+    @floor == @toll and @hours_unpaid == 0
   } else {
     @hours_unpaid == (old @hours_unpaid + 1) % 4
   }
 
   claim if old @lesson is none {
     wear = if old @hours_unpaid % 4 == 3 { 1 } else { 0 }
-    worn = max(old @hunch - wear, 1)
+    worn = max(old @floor - wear, 1)
     if @reason is :free_bridge | :undercut {
-      @hunch == min(worn, @toll)
+      @floor == min(worn, @toll)
     } else {
-      @toll >= min(old @toll, @hunch) and @hunch == worn
+      @toll >= min(old @toll, @floor) and @floor == worn
     }
   }
 
   is_paid = @lesson == :she_paid
   @hours_unpaid = if is_paid { 0 } else { (@hours_unpaid + 1) % patience_hours }
-  if not is_paid and @hours_unpaid == 0 { @hunch = max(@hunch - 1, 1) }
+  if not is_paid and @hours_unpaid == 0 { @floor = max(@floor - 1, 1) }
 
   @reason = @next_reason(signs)
   @last_toll = @toll
   @toll = @toll_for(@reason)
-  @hunch = if is_paid { @toll } else { min(@hunch, @toll) }
+  @floor = if is_paid { @toll } else { min(@floor, @toll) }
 
   @lesson = none
   @takings_last_hour = @takings_this_hour
@@ -194,7 +195,7 @@ fn Troll.reading_of_trade(self, signs: Signs) -> Reason {
   if signs.is_beside_free_bridge { return :free_bridge }
   if @takings_this_hour == 0 or 2 * @takings_this_hour < @takings_last_hour {
     if signs.lowest_cut_price is some(rival) and @toll > rival + war_margin { return :undercut }
-    return if @toll > @hunch { :slow_trade } else { :holding_out }
+    return if @toll > @floor { :slow_trade } else { :holding_out }
   }
 
   // However good trade is, he won't risk getting far ahead of his rivals.
@@ -287,7 +288,7 @@ pub proof fn deepest_cut_counts(keeper: Troll, bluff: Reason, signs: Signs) {
     == if unfooled.toll < toll {
       unfooled
     } else {
-      Troll { ..unfooled, toll, reason: bluff, hunch: min(toll, unfooled.hunch) }
+      Troll { ..unfooled, toll, reason: bluff, floor: min(toll, unfooled.floor) }
     }
 }
 
@@ -328,5 +329,5 @@ pub fn bluffs_never_backfire(
 
   fooled.revise(signs)
   twin.revise(signs)
-  fooled.toll <= twin.toll and fooled.hunch <= twin.hunch
+  fooled.toll <= twin.toll and fooled.floor <= twin.floor
 }

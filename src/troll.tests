@@ -1,7 +1,7 @@
 const dear_rivals = Signs { lowest_toll: 20 }
 
 // A troll whom the peddler has taught to ask for `toll`.
-fn asking(toll: Toll) -> Troll { Troll { temper: :shrewd, toll, hunch: toll } }
+fn asking(toll: Toll) -> Troll { Troll { temper: :shrewd, toll, floor: toll } }
 
 // Returns his next toll, after she takes this long to get from one of his banks to the other.
 fn toll_after_going_round(minutes: Size, toll: Toll = 12) -> Toll {
@@ -109,7 +109,7 @@ test "a troll beside a free bridge cuts his toll every hour, whatever his floor"
     keeper.revise(Signs { lowest_toll: 20, is_beside_free_bridge: true })
   }
 
-  expect keeper.toll == 6 and keeper.hunch == 6 and keeper.is_at_war()
+  expect keeper.toll == 6 and keeper.floor == 6 and keeper.is_at_war()
 }
 
 test "a troll joins a price war if his trade is slow and the cut is deep" {
@@ -131,7 +131,7 @@ test "whatever she does but pay, a troll's floor wears down every fourth hour" (
   _ = keeper.collect(:peddler)
   keeper.revise(dear_rivals)
   for at, hour in hours {
-    worn = max(keeper.hunch - (if at % 4 == 3 { 1 } else { 0 }), 1)
+    worn = max(keeper.floor - (if at % 4 == 3 { 1 } else { 0 }), 1)
     if hour.detour is some(minutes) {
       keeper.last_sighting = Sighting { bank: :curdle, time: Time {} }
       keeper.see_peddler(:highmoot, Time { minutes })
@@ -139,6 +139,6 @@ test "whatever she does but pay, a troll's floor wears down every fourth hour" (
 
     if hour.has_villager { _ = keeper.collect(:villager) }
     keeper.revise(hour.signs)
-    expect keeper.hunch == min(worn, keeper.toll)
+    expect keeper.floor == min(worn, keeper.toll)
   }
 }
