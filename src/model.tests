@@ -1,7 +1,7 @@
-// A plain version of the whole game, as NOTES.md gives it, and tests that the real one agrees with
-// it after every move. It keeps a diary of all that has happened, and works out the rest from that.
-// It shares only the map, the table of cheeses, the seed's draws and the villagers' choice of
-// route.
+// A plain version of the whole game, as README.md and NOTES.md give it, and tests that the real one
+// agrees with it after every move. It keeps a diary of all that has happened, and works out the
+// rest from that. It shares only the map, the table of cheeses, the seed's draws and the villagers'
+// choice of route.
 import random { Rng }
 import ./delta { Bridge, Crossing, Footbridge, Island, crossings }
 import ./game { Game, Move }

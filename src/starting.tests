@@ -2,7 +2,7 @@
 import io
 import server/scenarios { main_host, read_file_bytes, run_command, write_file }
 import ./main
-import ./sittings { first_board, press, quit, refusal, save_file, screen, sit_down }
+import ./sittings { check_shows, first_board, press, quit, refusal, save_file, screen, sit_down }
 
 test "with no --saves, one file in her home is all that's written" with scenarios {
   scenarios.run(
@@ -70,5 +70,22 @@ test "--help and the help page tell of saving, giving up and the log" with scena
     for help in [usage, screen(sit_down())] {
       expect ["is saved", "new marsh", "again", "the log"].all(text => help.contains(text))
     }
+  })
+}
+
+test "README.md's example runs as shown, and leaves a game under way alone" with scenarios {
+  scenarios.run(main.main, autostart: false, () => {
+    quit(first_board(seed: 2), "bq")
+    kept = read_file_bytes(save_file)
+
+    sitting = sit_down("--seed 1", "--saves scratch")
+    check_shows(sitting, "\rB", ["You buy 8 wheels of curd for 24 coins.", "8:00", "Purse 16"])
+    check_shows(sitting, ">", ["You pay Grub 3 coins.", "8:20", "Purse 13"])
+    check_shows(sitting, "v", ["You pay Ogden 3 coins.", "8:40", "Purse 10"])
+    check_shows(sitting, "C", ["You sell 8 wheels of curd for 52 coins.", "8:40", "Purse 62"])
+    expect screen(sitting).lines()[9].contains("@ you") and screen(sitting).contains("↑ Highmoot")
+    check_shows(sitting, "w", ["Greedier: Grub +2, Ogden +3."])
+    quit(sitting)
+    expect read_file_bytes(save_file) == kept
   })
 }
